@@ -1,0 +1,1 @@
+// Chooses which widths of each picture to generate, so that visitors waste the fewest pixels.
