@@ -1,3 +1,3 @@
 // Chooses which widths of each picture to generate, so that visitors waste the fewest pixels.
 
-import ./layout
+import ./delivery

@@ -1,0 +1,52 @@
+// Works out which file each screen gets from a given set of widths, and what that wastes.
+
+import ./layout { Pixels, Screen }
+import ./picture { Picture }
+
+// One file of a picture.
+pub data Version {
+  width: Pixels,
+  height: Pixels,
+  screens: List<Size>,  // The positions in the tally of the screens that get it, in order.
+}
+
+// What to publish of one picture.
+pub data Plan {
+  // The files to generate, narrowest first. Each is narrower than the original.
+  versions: List<Version>,
+
+  // The original, which goes to the screens that no version is wide enough for.
+  original: Version,
+
+  // The pixels that are downloaded beyond what's needed, over all the visits in the tally.
+  total_waste: i128,
+
+  // The same for an average visit, rounded up to a whole pixel.
+  expected_waste: Int,
+}
+
+// Gives each screen its file. The widths are in ascending order, and below the original's.
+pub fn deliver(picture: Picture, screens: [Screen], widths: [Pixels]) -> Plan {
+  var versions = widths.map(width => version_of(picture, width))
+  var original = version_of(picture, picture.width)
+  var total_waste: i128 = 0, visits: i128 = 0
+  for index, screen in screens {
+    needed = picture.needed_width(screen)
+    at = widths.partition_point(width => width < needed)
+    edit file = if at < widths.size { versions[at] } else { original }
+    file.screens.push(index)
+    total_waste += i128(screen.visits) * (picture.area_at(file.width) - picture.area_at(needed))
+    visits += screen.visits
+  }
+
+  Plan { versions, original, total_waste, expected_waste: per_visit(total_waste, visits) }
+}
+
+fn version_of(picture: Picture, width: Pixels) -> Version {
+  Version { width, height: picture.height_at(width), screens: [] }
+}
+
+// It rounds up, so that only a plan that wastes nothing reports 0.
+fn per_visit(total: i128, visits: i128) -> Int {
+  if visits == 0 { 0 } else { Int((total + visits - 1) / visits) }
+}

@@ -1,0 +1,26 @@
+// A picture, and its size when it's scaled down.
+
+import ./layout { Pixels, Rule, Screen, shown_width }
+
+// An original's size in pixels, and the rules that lay it out on the page.
+pub data Picture { width: Pixels, height: Pixels, layout: List<Rule> }
+
+// Returns the height that keeps the picture's shape, to the nearest pixel and at least 1.
+pub fn Picture.height_at(self, width: Pixels) -> Pixels {
+  require width <= @width
+
+  Pixels(max((Int(width) * @height + @width / 2) / @width, 1))
+}
+
+// Returns how many pixels a file of this width has.
+pub fn Picture.area_at(self, width: Pixels) -> Int {
+  require width <= @width
+
+  Int(width) * @height_at(width)
+}
+
+// Returns the width of the file that would suit a screen exactly. No file is wider than the
+// original or narrower than a pixel, however wide the picture is shown.
+pub fn Picture.needed_width(self, screen: Screen) -> Pixels {
+  Pixels(shown_width(@layout, screen).clamp(1, u64(@width)))
+}

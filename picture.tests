@@ -1,0 +1,23 @@
+fn sized(width: Pixels, height: Pixels) -> Picture { Picture { width, height, layout: [] } }
+
+test "a height is rounded to the nearest pixel, and up from a half" {
+  expect sized(3000, 2000).height_at(500) == 333
+  expect sized(3000, 2000).height_at(1000) == 667
+  expect sized(4, 2).height_at(3) == 2
+  expect sized(3000, 2000).area_at(500) == 166_500
+}
+
+test "a thin strip keeps a row of pixels" { expect sized(4000, 1).height_at(100) == 1 }
+
+test "at its own width a picture has its own height" (width: Pixels, height: Pixels) {
+  expect sized(width, height).height_at(width) == height
+}
+
+test "a screen needs at least a pixel, and at most the original" {
+  phone = Screen { width: 390, density: 3, visits: 1 }
+  expect sized(2000, 1000).needed_width(phone) == 1170
+  expect sized(800, 600).needed_width(phone) == 800
+
+  hidden = Picture { width: 800, height: 600, layout: [Rule { slot: :fixed(0) }] }
+  expect hidden.needed_width(phone) == 1
+}
