@@ -1,0 +1,39 @@
+// Boils a tally down to the widths that are worth generating.
+//
+// A version only has to be as wide as the widest need that it serves, so the best widths are always
+// among those that some visitor needs exactly.
+
+import ./layout { Pixels, Screen }
+import ./picture { Picture }
+
+pub type Count = Int where it >= 0
+
+// A width that a file might have.
+pub data Candidate {
+  width: u32,
+  area: Count,
+  visits: Count,  // All the visits that it's wide enough for.
+}
+
+// So many visits need exactly this width.
+data Need { width: Pixels, visits: u64 }
+
+// Returns each width below the original's that some visit needs, in ascending order. Before them
+// comes an entry of width 0, which stands for having chosen nothing yet.
+pub fn find_candidates(picture: Picture, screens: [Screen]) -> List<Candidate> {
+  var needs =
+    screens.map(screen => Need { width: picture.needed_width(screen), visits: screen.visits })
+  needs.sort_by_int(need => need.width)
+
+  var candidates: List<Candidate> = [Candidate { width: 0, area: 0, visits: 0 }]
+  for need in needs {
+    if need.visits == 0 or need.width == picture.width { continue }
+
+    last = candidates[candidates.size - 1]
+    if last.width == need.width { _ = candidates.pop() }
+    visits = last.visits + Int(need.visits)
+    candidates.push(Candidate { width: need.width, area: picture.area_at(need.width), visits })
+  }
+
+  candidates
+}

@@ -1,0 +1,24 @@
+const square = Picture { width: 100, height: 100, layout: [] }
+const nothing_yet = Candidate { width: 0, area: 0, visits: 0 }
+
+test "screens that need the same width share a candidate, which counts the narrower ones too" {
+  screens = [
+    Screen { width: 40, density: 1, visits: 1 },
+    Screen { width: 10, density: 1, visits: 2 },
+    Screen { width: 20, density: 2, visits: 4 },
+  ]
+  expect find_candidates(square, screens) == [
+    nothing_yet,
+    Candidate { width: 10, area: 100, visits: 2 },
+    Candidate { width: 40, area: 1600, visits: 7 },
+  ]
+}
+
+test "a screen with no visits, or one that needs the original, adds no candidate" {
+  screens = [
+    Screen { width: 40, density: 1, visits: 0 },
+    Screen { width: 100, density: 1, visits: 5 },
+    Screen { width: 90, density: 2, visits: 5 },
+  ]
+  expect find_candidates(square, screens) == [nothing_yet]
+}
