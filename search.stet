@@ -1,0 +1,58 @@
+// Picks the candidates with which visitors download the fewest pixels, by dynamic programming.
+//
+// What visitors need is fixed, so the fewest pixels downloaded is also the fewest wasted.
+
+import ./candidates { Candidate }
+import ./layout { Pixels }
+
+// For each candidate, the fewest pixels that can be downloaded on the visits that it's too narrow
+// for. A table has a row for each number of wider versions that may be added, starting from none.
+type Row = List<i128>
+
+// The best candidate to choose after some other, and what's then downloaded.
+data Choice { next: Size, download: i128 }
+
+// Returns the best widths, at most `limit` of them, in ascending order. The candidates are as
+// `find_candidates` gives them, and the original is wide enough for every visit.
+pub fn best_widths(candidates: [Candidate], original: Candidate, limit: Size) -> List<Pixels> {
+  if limit >= candidates.size - 1 { return candidates[1..].map(each => Pixels(each.width)) }
+
+  var table: List<Row> = [candidates.map(candidate => download_between(candidate, original))]
+  while table.size < limit { table.push(next_row(candidates, table[table.size - 1])) }
+
+  var widths = List<Pixels>(), at: Size = 0
+  for left in reverse 0..limit {
+    next = best_choice(candidates, table[left], at, at, candidates.size - 1).next
+    if next > at { widths.push(Pixels(candidates[next].width)) }
+    at = next
+  }
+
+  widths
+}
+
+// Returns what's downloaded of `wider` when `narrower` is the file just below it.
+fn download_between(narrower: Candidate, wider: Candidate) -> i128 {
+  i128(wider.visits - narrower.visits) * wider.area
+}
+
+// Returns the row that allows one more version than `row` does.
+fn next_row(candidates: [Candidate], row: [i128]) -> Row {
+  last = candidates.size - 1
+  List.filled_by(candidates.size, at => best_choice(candidates, row, at, at, last).download)
+}
+
+// Tries each candidate from `low` to `high` as the next one after `at`, with `row` for the visits
+// that are left. Choosing `at` itself leaves a version unused. In a tie, the narrowest wins.
+fn best_choice(candidates: [Candidate], row: [i128], at: Size, low: Size, high: Size) -> Choice {
+  var best = Choice {
+    next: low,
+    download: download_between(candidates[at], candidates[low]) + row[low],
+  }
+
+  for next in low + 1..high + 1 {
+    download = download_between(candidates[at], candidates[next]) + row[next]
+    if download < best.download { best = Choice { next, download } }
+  }
+
+  best
+}
