@@ -1,0 +1,102 @@
+// Compares plans with a slow model that tries every set of widths. It calls none of the library's
+// helpers.
+
+import ../layout { Density, Pixels, Screen }
+import ../picture { Picture }
+import ../srcset { plan }
+
+// These are small enough to try every set, and for needs to collide and tie.
+type Side = Int where 1 <= it <= 9
+type Limit = u32 where it <= 9
+type Visits = u64 where it <= 20
+data Visitor { width: Side, is_dense: Bool, visits: Visits }
+type Tally = List<Visitor> where it.size <= 12
+
+data Model { width: Int, height: Int, tally: List<Visitor> }
+
+fn Model.needed(self, visitor: Visitor) -> Int {
+  min(if visitor.is_dense { 2 * visitor.width } else { visitor.width }, @width)
+}
+
+fn Model.height_at(self, width: Int) -> Int {
+  max((F64(width * @height) / F64(@width)).round().to_int() else panic("not finite"), 1)
+}
+
+fn Model.served(self, widths: [Int], visitor: Visitor) -> Int {
+  widths.filter(width => width >= @needed(visitor)).min() else @width
+}
+
+fn Model.waste(self, widths: [Int]) -> Int {
+  @tally.sum(visitor => {
+    served = @served(widths, visitor)
+    needed = @needed(visitor)
+    Int(visitor.visits) * (served * @height_at(served) - needed * @height_at(needed))
+  })
+}
+
+// Returns the least waste within the limit, and the fewest versions that reach it.
+fn Model.best(self, limit: Int) -> (Int, Int) {
+  var best = (@waste([]), 0)
+  for bits in 0..1 << @width {
+    var widths = List<Int>()
+    for width in 1..=@width {
+      if (bits >> (width - 1)) & 1 == 1 { widths.push(width) }
+    }
+
+    outcome = (@waste(widths), widths.size)
+    if widths.size <= limit and outcome < best { best = outcome }
+  }
+
+  best
+}
+
+fn screen_of(visitor: Visitor) -> Screen {
+  density: Density = if visitor.is_dense { 2 } else { 1 }
+  Screen { width: Pixels(visitor.width), density, visits: visitor.visits }
+}
+
+fn expect_best_plan(model: Model, limit: u32) {
+  picture = Picture { width: Pixels(model.width), height: Pixels(model.height), layout: [] }
+  result = plan(picture, model.tally.map(screen_of), limit)
+  widths = result.versions.map(version => Int(version.width))
+
+  (least_waste, fewest_versions) = model.best(limit)
+  expect result.total_waste == least_waste and model.waste(widths) == least_waste
+  expect widths.size == fewest_versions
+  expect result.expected_waste == least_waste.ceil_div(max(model.tally.sum(v => Int(v.visits)), 1))
+
+  for file in result.versions + [result.original] {
+    expect file.height == model.height_at(file.width)
+
+    var screens = List<Size>()
+    for index, visitor in model.tally {
+      if model.served(widths, visitor) == file.width { screens.push(index) }
+    }
+
+    expect file.screens == screens
+  }
+}
+
+test "a plan is the best of all sets of widths" (
+  width: Side,
+  height: Side,
+  tally: Tally,
+  limit: Limit,
+) {
+  expect_best_plan(Model { width, height, tally }, limit)
+}
+
+// A generated tally seldom has more needs than the limit, and only then is there a choice to make.
+test "a plan is the best when every width is needed" (height: Side, visits: [Visits; 9]) {
+  tally = List.filled_by(9, i => Visitor { width: Side(i + 1), is_dense: false, visits: visits[i] })
+  for limit in 0..9 {
+    expect_best_plan(Model { width: 9, height, tally }, u32(limit))
+  }
+}
+
+test "the order of the tally doesn't change the widths" (tally: Tally, limit: Limit) {
+  picture = Picture { width: 16, height: 9, layout: [] }
+  forward = plan(picture, tally.map(screen_of), limit)
+  backward = plan(picture, tally.reversed().map(screen_of), limit)
+  expect forward.versions.map(each => each.width) == backward.versions.map(each => each.width)
+}
