@@ -37,8 +37,31 @@ fn download_between(narrower: Candidate, wider: Candidate) -> i128 {
 
 // Returns the row that allows one more version than `row` does.
 fn next_row(candidates: [Candidate], row: [i128]) -> Row {
-  last = candidates.size - 1
-  List.filled_by(candidates.size, at => best_choice(candidates, row, at, at, last).download)
+  var filled = List.filled(candidates.size, i128(0))
+  fill(candidates, row, edit filled, 0, candidates.size, 0, candidates.size - 1)
+  filled
+}
+
+// Fills in the entries `start..end` of the next row, whose best choices are from `low` to `high`.
+//
+// The best choice after a wider candidate is never narrower. So the middle entry's choice splits
+// the range for the entries on each side, and a row takes n log n steps in place of n squared.
+fn fill(
+  candidates: [Candidate],
+  row: [i128],
+  edit filled: [i128],
+  start: Size,
+  end: Size,
+  low: Size,
+  high: Size,
+) {
+  if start == end { return }
+
+  middle = (start + end) / 2
+  best = best_choice(candidates, row, middle, max(low, middle), high)
+  filled[middle] = best.download
+  fill(candidates, row, edit filled, start, middle, low, best.next)
+  fill(candidates, row, edit filled, middle + 1, end, best.next, high)
 }
 
 // Tries each candidate from `low` to `high` as the next one after `at`, with `row` for the visits
