@@ -1,0 +1,76 @@
+//! A small site builder, which prints the files to generate for each picture of a sample site.
+use std::{env, error::Error, fs, process::ExitCode};
+use stet_srcset::{plan, Fluid, Picture, Plan, Rule, Screen, Slot, Version};
+
+fn main() -> ExitCode {
+    match run() {
+        Ok(()) => ExitCode::SUCCESS,
+        Err(error) => {
+            eprintln!("{error}");
+            ExitCode::FAILURE
+        }
+    }
+}
+
+fn run() -> Result<(), Box<dyn Error>> {
+    let args: Vec<String> = env::args().skip(1).collect();
+    let [path, limit] = &args[..] else {
+        return Err("usage: site_builder SCREENS.csv MAX_VERSIONS".into());
+    };
+    let limit = limit.parse().map_err(|error| format!("MAX_VERSIONS: {error}"))?;
+    let screens = read_tally(path).map_err(|error| format!("{path}: {error}"))?;
+
+    for (name, picture) in sample_site() {
+        print_plan(name, &plan(&picture, &screens, limit)?, &screens);
+    }
+    Ok(())
+}
+
+fn sample_site() -> [(&'static str, Picture); 3] {
+    let fluid = |fluid| Rule::with_defaults(Slot::Fluid(fluid));
+    let one_column = Fluid { gaps: 32, ..Fluid::default() };
+    let three_columns = Fluid { max_width: Some(1200), gaps: 96, columns: 3, ..Fluid::default() };
+    let grid = vec![Rule { max_screen: Some(767), ..fluid(one_column) }, fluid(three_columns)];
+    let badge = vec![Rule::with_defaults(Slot::Fixed(96))];
+    [
+        ("hero", Picture { width: 3200, height: 1800, layout: vec![fluid(Fluid::default())] }),
+        ("card", Picture { width: 2400, height: 1600, layout: grid }),
+        ("avatar", Picture { width: 256, height: 256, layout: badge }),
+    ]
+}
+
+fn read_tally(path: &str) -> Result<Vec<Screen>, Box<dyn Error>> {
+    let text = fs::read_to_string(path)?;
+    let mut lines = text.lines().zip(1..).filter(|(line, _)| !line.trim().is_empty());
+    if !matches!(lines.next(), Some(("width,density,visits", _))) {
+        return Err("the first line has to be width,density,visits".into());
+    }
+    lines
+        .map(|(line, number)| parse_screen(line).map_err(|e| format!("line {number}: {e}").into()))
+        .collect()
+}
+
+fn parse_screen(line: &str) -> Result<Screen, Box<dyn Error>> {
+    let fields: Vec<&str> = line.split(',').map(str::trim).collect();
+    let [width, density, visits] = fields[..] else { return Err("expected three fields".into()) };
+    Ok(Screen { width: width.parse()?, density: density.parse()?, visits: visits.parse()? })
+}
+
+fn print_plan(name: &str, plan: &Plan, screens: &[Screen]) {
+    println!("{name}: {} pixels wasted per visit", plan.expected_waste);
+    for version in &plan.versions {
+        println!("  generate {}", describe(version, screens));
+    }
+    println!("  original {}", describe(&plan.original, screens));
+}
+
+fn describe(file: &Version, screens: &[Screen]) -> String {
+    let served: Vec<String> = file.screens.iter().map(|&index| label(&screens[index])).collect();
+    let served = if served.is_empty() { "no listed screen".into() } else { served.join(" ") };
+    format!("{}x{} for {served}", file.width, file.height)
+}
+
+fn label(screen: &Screen) -> String {
+    let density = screen.density.to_string();
+    format!("{}@{}x", screen.width, density.trim_end_matches('0').trim_end_matches('.'))
+}
