@@ -18,15 +18,27 @@ pub data Candidate {
 // So many visits need exactly this width.
 data Need { width: Pixels, visits: u64 }
 
+// Whether the candidates begin with width 0, and then rise without reaching `top`.
+pub spec fn are_in_order(candidates: [Candidate], top: Int) -> Bool {
+  candidates.size >= 1 and candidates[0].width == 0 and every j in 0..candidates.size {
+    candidates[j].width < top and every i in 0..j { candidates[i].width < candidates[j].width }
+  }
+}
+
 // Returns each width below the original's that some visit needs, in ascending order. Before them
 // comes an entry of width 0, which stands for having chosen nothing yet.
 pub fn find_candidates(picture: Picture, screens: [Screen]) -> List<Candidate> {
+  claim are_in_order(result, picture.width)
+
   var needs =
     screens.map(screen => Need { width: picture.needed_width(screen), visits: screen.visits })
   needs.sort_by_int(need => need.width)
 
   var candidates: List<Candidate> = [Candidate { width: 0, area: 0, visits: 0 }]
-  for need in needs {
+  for at, need in needs {
+    invariant are_in_order(candidates, picture.width)
+    invariant every i in at..needs.size { candidates[candidates.size - 1].width <= needs[i].width }
+
     if need.visits == 0 or need.width == picture.width { continue }
 
     last = candidates[candidates.size - 1]

@@ -2,6 +2,7 @@
 
 import ./layout { Pixels, Screen }
 import ./picture { Picture }
+import ./rules { all_visits, audience, rise_below, served, waste }
 
 // One file of a picture.
 pub data Version {
@@ -25,15 +26,46 @@ pub data Plan {
   expected_waste: Int,
 }
 
-// Gives each screen its file. The widths are in ascending order, and below the original's.
+pub spec fn Plan.widths(self) -> [Pixels] { @versions.map(version => version.width) }
+
+// Gives each screen its file.
 pub fn deliver(picture: Picture, screens: [Screen], widths: [Pixels]) -> Plan {
+  proved require rise_below(widths, picture.width)
+
+  claim result.widths() == widths
+  claim every version in result.versions { version.height == picture.height_at(version.width) }
+  claim result.original.width == picture.width and result.original.height == picture.height
+  claim every version in result.versions {
+    version.screens == audience(picture, screens, widths, version.width)
+  }
+
+  claim result.original.screens == audience(picture, screens, widths, result.original.width)
+  claim result.total_waste == waste(picture, screens, widths)
+  claim result.expected_waste == rules.expected_waste(picture, screens, widths)
+
   var versions = widths.map(width => version_of(picture, width))
   var original = version_of(picture, picture.width)
   var total_waste: i128 = 0, visits: i128 = 0
   for index, screen in screens {
+    invariant total_waste == waste(picture, screens[..index], widths) and total_waste >= 0
+    invariant visits == all_visits(screens[..index])
+    invariant if visits == 0 { total_waste == 0 }
+    invariant versions.size == widths.size
+    invariant original.width == picture.width and original.height == picture.height
+    invariant original.screens == audience(picture, screens[..index], widths, original.width)
+    invariant every i, version in versions {
+      version.width == widths[i] and version.height == picture.height_at(version.width)
+    }
+
+    invariant every version in versions {
+      version.screens == audience(picture, screens[..index], widths, version.width)
+    }
+
     needed = picture.needed_width(screen)
     at = widths.partition_point(width => width < needed)
     edit file = if at < widths.size { versions[at] } else { original }
+    prove file.width == served(widths, picture.width, needed)
+    proof rules.area_grows(picture, needed, file.width)
     file.screens.push(index)
     total_waste += i128(screen.visits) * (picture.area_at(file.width) - picture.area_at(needed))
     visits += screen.visits

@@ -1,6 +1,7 @@
 // A picture, and its size when it's scaled down.
 
 import ./layout { Pixels, Rule, Screen, shown_width }
+import ./rules { area, need }
 
 // An original's size in pixels, and the rules that lay it out on the page.
 pub data Picture { width: Pixels, height: Pixels, layout: List<Rule> }
@@ -9,6 +10,11 @@ pub data Picture { width: Pixels, height: Pixels, layout: List<Rule> }
 pub fn Picture.height_at(self, width: Pixels) -> Pixels {
   require width <= @width
 
+  claim result <= @height
+  claim if width == @width { result == @height }
+  claim 2 * (Int(result) * @width - Int(width) * @height).abs() <= @width
+    or (result == 1 and Int(width) * @height < @width)
+
   Pixels(max((Int(width) * @height + @width / 2) / @width, 1))
 }
 
@@ -16,11 +22,15 @@ pub fn Picture.height_at(self, width: Pixels) -> Pixels {
 pub fn Picture.area_at(self, width: Pixels) -> Int {
   require width <= @width
 
+  claim result == area(self, width)
+
   Int(width) * @height_at(width)
 }
 
 // Returns the width of the file that would suit a screen exactly. No file is wider than the
 // original or narrower than a pixel, however wide the picture is shown.
 pub fn Picture.needed_width(self, screen: Screen) -> Pixels {
+  claim result == need(self, screen)
+
   Pixels(shown_width(@layout, screen).clamp(1, u64(@width)))
 }

@@ -2,8 +2,9 @@
 //
 // What visitors need is fixed, so the fewest pixels downloaded is also the fewest wasted.
 
-import ./candidates { Candidate }
+import ./candidates { Candidate, are_in_order }
 import ./layout { Pixels }
+import ./rules { rise_below }
 
 // For each candidate, the fewest pixels that can be downloaded on the visits that it's too narrow
 // for. A table has a row for each number of wider versions that may be added, starting from none.
@@ -12,9 +13,13 @@ type Row = List<i128>
 // The best candidate to choose after some other, and what's then downloaded.
 data Choice { next: Size, download: i128 }
 
-// Returns the best widths, at most `limit` of them, in ascending order. The candidates are as
-// `find_candidates` gives them, and the original is wide enough for every visit.
+// Returns the best widths, at most `limit` of them, in ascending order. The original is wide
+// enough for every visit.
 pub fn best_widths(candidates: [Candidate], original: Candidate, limit: Size) -> List<Pixels> {
+  proved require are_in_order(candidates, original.width)
+
+  claim result.size <= limit and rise_below(result, original.width)
+
   if limit >= candidates.size - 1 { return candidates[1..].map(each => Pixels(each.width)) }
 
   var table: List<Row> = [candidates.map(candidate => download_between(candidate, original))]
@@ -22,6 +27,9 @@ pub fn best_widths(candidates: [Candidate], original: Candidate, limit: Size) ->
 
   var widths = List<Pixels>(), at: Size = 0
   for left in reverse 0..limit {
+    invariant at < candidates.size and widths.size <= limit - left
+    invariant rise_below(widths, candidates[at].width + 1)
+
     next = best_choice(candidates, table[left], at, at, candidates.size - 1).next
     if next > at { widths.push(Pixels(candidates[next].width)) }
     at = next
@@ -55,7 +63,9 @@ fn fill(
   low: Size,
   high: Size,
 ) {
-  if start == end { return }
+  decreases end - start
+
+  if start >= end { return }
 
   middle = (start + end) / 2
   best = best_choice(candidates, row, middle, max(low, middle), high)
@@ -67,6 +77,8 @@ fn fill(
 // Tries each candidate from `low` to `high` as the next one after `at`, with `row` for the visits
 // that are left. Choosing `at` itself leaves a version unused. In a tie, the narrowest wins.
 fn best_choice(candidates: [Candidate], row: [i128], at: Size, low: Size, high: Size) -> Choice {
+  claim if low <= high { low <= result.next <= high }
+
   var best = Choice {
     next: low,
     download: download_between(candidates[at], candidates[low]) + row[low],

@@ -4,6 +4,7 @@ import ./candidates { Candidate, find_candidates }
 import ./delivery { Plan, deliver }
 import ./layout { Screen }
 import ./picture { Picture }
+import ./rules { audience, expected_waste, rise_below, waste }
 import ./search { best_widths }
 
 // Chooses up to `max_versions` widths of a picture, with which the visits in the tally waste the
@@ -11,14 +12,35 @@ import ./search { best_widths }
 export fn plan(picture: Picture, screens: [Screen], max_versions: u32) -> Plan {
   require total_visits(screens) <= Int.max_value(), "the visits have to add up to less than 2^63"
 
+  spec widths = result.widths()
+
+  // The limit is kept, and nothing is enlarged.
+  claim result.versions.size <= max_versions and rise_below(widths, picture.width)
+  claim every version in result.versions {
+    version.height == picture.height_at(version.width) and version.height <= picture.height
+  }
+
+  claim result.original.width == picture.width and result.original.height == picture.height
+
+  // Each screen gets the smallest version that's wide enough, or else the original.
+  claim every version in result.versions {
+    version.screens == audience(picture, screens, widths, version.width)
+  }
+
+  claim result.original.screens == audience(picture, screens, widths, picture.width)
+
+  // The waste that's reported is that of these versions.
+  claim result.total_waste == waste(picture, screens, widths)
+  claim result.expected_waste == expected_waste(picture, screens, widths)
+
   original = Candidate {
     width: picture.width,
     area: picture.area_at(picture.width),
     visits: Int(total_visits(screens)),
   }
 
-  widths = best_widths(find_candidates(picture, screens), original, max_versions)
-  deliver(picture, screens, widths)
+  chosen = best_widths(find_candidates(picture, screens), original, max_versions)
+  deliver(picture, screens, chosen)
 }
 
 fn total_visits(screens: [Screen]) -> i128 {

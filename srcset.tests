@@ -5,17 +5,17 @@ const square = Picture { width: 100, height: 100, layout: [] }
 
 fn seen(width: Pixels, visits: u64 = 1) -> Screen { Screen { width, density: 1, visits } }
 
-fn Plan.widths(self) -> List<Pixels> { @versions.map(version => version.width) }
+fn Plan.chosen(self) -> List<Pixels> { @versions.map(version => version.width) }
 
 test "a single version goes where it saves the most" {
-  expect plan(square, [seen(20, 10), seen(60)], 1).widths() == [20]
-  expect plan(square, [seen(20), seen(60, 10)], 1).widths() == [60]
+  expect plan(square, [seen(20, 10), seen(60)], 1).chosen() == [20]
+  expect plan(square, [seen(20), seen(60, 10)], 1).chosen() == [60]
 }
 
 test "the best pair needn't include the best single width" {
   screens = [seen(10, 3), seen(50, 2), seen(70, 2)]
-  expect plan(square, screens, 1).widths() == [50]
-  expect plan(square, screens, 2).widths() == [10, 70]
+  expect plan(square, screens, 1).chosen() == [50]
+  expect plan(square, screens, 2).chosen() == [10, 70]
 }
 
 test "with no versions allowed, every screen gets the original" {
@@ -26,17 +26,17 @@ test "with no versions allowed, every screen gets the original" {
 
 test "a generous limit gives each need its own version, and no more" {
   result = plan(square, [seen(60), seen(20), seen(20), seen(30, 0), seen(400)], u32.max_value())
-  expect result.widths() == [20, 60] and result.total_waste == 0
+  expect result.chosen() == [20, 60] and result.total_waste == 0
 }
 
 test "a tally with no visits needs no versions" {
-  expect plan(square, [], 3).widths() == []
+  expect plan(square, [], 3).chosen() == []
   expect plan(square, [seen(20, 0)], 3).original.screens == [0]
 }
 
 test "of two widths that waste the same, the narrower is chosen" {
-  expect plan(square, [seen(60, 9), seen(80, 7)], 1).widths() == [60]
-  expect plan(square, [seen(80, 7), seen(60, 9)], 1).widths() == [60]
+  expect plan(square, [seen(60, 9), seen(80, 7)], 1).chosen() == [60]
+  expect plan(square, [seen(80, 7), seen(60, 9)], 1).chosen() == [60]
 }
 
 test "a picture in a grid is planned by the width of its column" {
@@ -61,5 +61,5 @@ test "the largest picture and the most visits don't overflow" {
   screens = [seen(1, u64(Int.max_value() - 2)), seen(2), seen(3)]
   expect plan(giant, screens, 0).total_waste
     == i128(Int.max_value()) * side * side - (i128(Int.max_value()) - 2 + 4 + 9)
-  expect plan(giant, screens, 2).widths() == [1, 3]
+  expect plan(giant, screens, 2).chosen() == [1, 3]
 }
