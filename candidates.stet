@@ -5,6 +5,7 @@
 
 import ./layout { Pixels, Screen }
 import ./picture { Picture }
+import ./rules { area }
 
 pub type Count = Int where it >= 0
 
@@ -25,10 +26,19 @@ pub spec fn are_in_order(candidates: [Candidate], top: Int) -> Bool {
   }
 }
 
+// Whether each candidate has at least the pixels and the visits of those before it.
+pub spec fn never_shrink(candidates: [Candidate]) -> Bool {
+  every j in 0..candidates.size {
+    every i in 0..j {
+      candidates[i].area <= candidates[j].area and candidates[i].visits <= candidates[j].visits
+    }
+  }
+}
+
 // Returns each width below the original's that some visit needs, in ascending order. Before them
 // comes an entry of width 0, which stands for having chosen nothing yet.
 pub fn find_candidates(picture: Picture, screens: [Screen]) -> List<Candidate> {
-  claim are_in_order(result, picture.width)
+  claim are_in_order(result, picture.width) and never_shrink(result)
 
   var needs =
     screens.map(screen => Need { width: picture.needed_width(screen), visits: screen.visits })
@@ -36,12 +46,14 @@ pub fn find_candidates(picture: Picture, screens: [Screen]) -> List<Candidate> {
 
   var candidates: List<Candidate> = [Candidate { width: 0, area: 0, visits: 0 }]
   for at, need in needs {
-    invariant are_in_order(candidates, picture.width)
+    invariant are_in_order(candidates, picture.width) and never_shrink(candidates)
+    invariant every candidate in candidates { candidate.area == area(picture, candidate.width) }
     invariant every i in at..needs.size { candidates[candidates.size - 1].width <= needs[i].width }
 
     if need.visits == 0 or need.width == picture.width { continue }
 
     last = candidates[candidates.size - 1]
+    proof rules.area_grows(picture, last.width, need.width)
     if last.width == need.width { _ = candidates.pop() }
     visits = last.visits + Int(need.visits)
     candidates.push(Candidate { width: need.width, area: picture.area_at(need.width), visits })

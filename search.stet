@@ -2,7 +2,9 @@
 //
 // What visitors need is fixed, so the fewest pixels downloaded is also the fewest wasted.
 
-import ./candidates { Candidate, are_in_order }
+part proofs/search
+
+import ./candidates { Candidate, are_in_order, never_shrink }
 import ./layout { Pixels }
 import ./rules { rise_below }
 
@@ -16,14 +18,18 @@ data Choice { next: Size, download: i128 }
 // Returns the best widths, at most `limit` of them, in ascending order. The original is wide
 // enough for every visit.
 pub fn best_widths(candidates: [Candidate], original: Candidate, limit: Size) -> List<Pixels> {
-  proved require are_in_order(candidates, original.width)
+  proved require are_in_order(candidates, original.width) and never_shrink(candidates)
 
   claim result.size <= limit and rise_below(result, original.width)
 
   if limit >= candidates.size - 1 { return candidates[1..].map(each => Pixels(each.width)) }
 
   var table: List<Row> = [candidates.map(candidate => download_between(candidate, original))]
-  while table.size < limit { table.push(next_row(candidates, table[table.size - 1])) }
+  while table.size < limit {
+    invariant table.size >= 1 and every row in table { row.size == candidates.size }
+
+    table.push(next_row(candidates, table[table.size - 1]))
+  }
 
   var widths = List<Pixels>(), at: Size = 0
   for left in reverse 0..limit {
@@ -45,6 +51,11 @@ fn download_between(narrower: Candidate, wider: Candidate) -> i128 {
 
 // Returns the row that allows one more version than `row` does.
 fn next_row(candidates: [Candidate], row: [i128]) -> Row {
+  proved require never_shrink(candidates) and row.size == candidates.size >= 1
+
+  claim result.size == row.size
+  claim every at in 0..row.size { is_least(candidates, row, at, result[at]) }
+
   var filled = List.filled(candidates.size, i128(0))
   fill(candidates, row, edit filled, 0, candidates.size, 0, candidates.size - 1)
   filled
@@ -63,12 +74,28 @@ fn fill(
   low: Size,
   high: Size,
 ) {
+  proved require never_shrink(candidates) and row.size == candidates.size == filled.size
+  proved require start <= end <= high + 1 and low <= high < candidates.size
+  proved require every at in start..end { holds_best(candidates, row, at, low, high) }
+
+  claim every at in start..end { is_least(candidates, row, at, filled[at]) }
+  claim every at in 0..filled.size { start <= at < end or filled[at] == (old filled)[at] }
   decreases end - start
 
   if start >= end { return }
 
   middle = (start + end) / 2
   best = best_choice(candidates, row, middle, max(low, middle), high)
+  prove holds_best(candidates, row, middle, low, high)
+  prove is_least(candidates, row, middle, best.download)
+  prove every at in start..middle { holds_best(candidates, row, at, low, best.next) } by {
+    best_splits(candidates, row, middle, best.next, at, low, high)
+  }
+
+  prove every at in middle + 1..end { holds_best(candidates, row, at, best.next, high) } by {
+    best_splits(candidates, row, middle, best.next, at, low, high)
+  }
+
   filled[middle] = best.download
   fill(candidates, row, edit filled, start, middle, low, best.next)
   fill(candidates, row, edit filled, middle + 1, end, best.next, high)
@@ -77,7 +104,10 @@ fn fill(
 // Tries each candidate from `low` to `high` as the next one after `at`, with `row` for the visits
 // that are left. Choosing `at` itself leaves a version unused. In a tie, the narrowest wins.
 fn best_choice(candidates: [Candidate], row: [i128], at: Size, low: Size, high: Size) -> Choice {
-  claim if low <= high { low <= result.next <= high }
+  proved require at <= low <= high < candidates.size == row.size
+
+  claim low <= result.next <= high and result.download == outcome(candidates, row, at, result.next)
+  claim every next in low..high + 1 { result.download <= outcome(candidates, row, at, next) }
 
   var best = Choice {
     next: low,
@@ -85,6 +115,9 @@ fn best_choice(candidates: [Candidate], row: [i128], at: Size, low: Size, high: 
   }
 
   for next in low + 1..high + 1 {
+    invariant low <= best.next < next and best.download == outcome(candidates, row, at, best.next)
+    invariant every tried in low..next { best.download <= outcome(candidates, row, at, tried) }
+
     download = download_between(candidates[at], candidates[next]) + row[next]
     if download < best.download { best = Choice { next, download } }
   }
