@@ -5,7 +5,7 @@
 
 import ./layout { Pixels, Screen }
 import ./picture { Picture }
-import ./rules { area }
+import ./rules { all_visits, area }
 
 pub type Count = Int where it >= 0
 
@@ -39,15 +39,21 @@ pub spec fn never_shrink(candidates: [Candidate]) -> Bool {
 // comes an entry of width 0, which stands for having chosen nothing yet.
 pub fn find_candidates(picture: Picture, screens: [Screen]) -> List<Candidate> {
   claim are_in_order(result, picture.width) and never_shrink(result)
+  claim every candidate in result {
+    candidate.area == area(picture, candidate.width) and candidate.visits <= all_visits(screens)
+  }
 
   var needs =
     screens.map(screen => Need { width: picture.needed_width(screen), visits: screen.visits })
+  prove needs.sum(need => need.visits) == all_visits(screens)
   needs.sort_by_int(need => need.width)
+  prove needs.sum(need => need.visits) == all_visits(screens)
 
   var candidates: List<Candidate> = [Candidate { width: 0, area: 0, visits: 0 }]
   for at, need in needs {
     invariant are_in_order(candidates, picture.width) and never_shrink(candidates)
     invariant every candidate in candidates { candidate.area == area(picture, candidate.width) }
+    invariant candidates[candidates.size - 1].visits <= needs[..at].sum(each => each.visits)
     invariant every i in at..needs.size { candidates[candidates.size - 1].width <= needs[i].width }
 
     if need.visits == 0 or need.width == picture.width { continue }

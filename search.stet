@@ -2,9 +2,10 @@
 //
 // What visitors need is fixed, so the fewest pixels downloaded is also the fewest wasted.
 
-part proofs/search
+part proofs/rows, proofs/table
 
 import ./candidates { Candidate, are_in_order, never_shrink }
+import ./downloads { are_candidates, between, download_with, download_within, lead_up_to, reached }
 import ./layout { Pixels }
 import ./rules { rise_below }
 
@@ -18,27 +19,57 @@ data Choice { next: Size, download: i128 }
 // Returns the best widths, at most `limit` of them, in ascending order. The original is wide
 // enough for every visit.
 pub fn best_widths(candidates: [Candidate], original: Candidate, limit: Size) -> List<Pixels> {
-  proved require are_in_order(candidates, original.width) and never_shrink(candidates)
+  proved require lead_up_to(candidates, original)
 
   claim result.size <= limit and rise_below(result, original.width)
+  claim are_candidates(candidates, result)
+  claim every other: [Pixels] {
+    if other.size <= limit and rise_below(other, original.width) {
+      download_with(candidates, original, result) <= download_with(candidates, original, other)
+    }
+  } by {
+    if other.size <= limit and rise_below(other, original.width) {
+      if limit >= candidates.size - 1 {
+        all_is_best(candidates, original, result, other)
+      } else {
+        no_start_beats_least(candidates, original, limit, other)
+        spare_versions_cost_nothing(
+          candidates,
+          original,
+          limit - other.size,
+          reached(candidates, other),
+        )
+      }
+    }
+  }
 
   if limit >= candidates.size - 1 { return candidates[1..].map(each => Pixels(each.width)) }
 
   var table: List<Row> = [candidates.map(candidate => download_between(candidate, original))]
   while table.size < limit {
-    invariant table.size >= 1 and every row in table { row.size == candidates.size }
+    invariant table.size >= 1
+      and every spare, row in table { is_row(candidates, original, spare, row) }
 
-    table.push(next_row(candidates, table[table.size - 1]))
+    row = next_row(candidates, table[table.size - 1])
+    prove every at in 0..row.size { row[at] == least(candidates, original, table.size, at) } by {
+      best_is_least(candidates, original, table.size - 1, table[table.size - 1], at, row[at])
+    }
+
+    table.push(row)
   }
 
   var widths = List<Pixels>(), at: Size = 0
   for left in reverse 0..limit {
     invariant at < candidates.size and widths.size <= limit - left
     invariant rise_below(widths, candidates[at].width + 1)
+    invariant are_candidates(candidates, widths) and reached(candidates, widths) == at
+    invariant download_within(candidates, widths) + least(candidates, original, left, at)
+      == least(candidates, original, limit, 0)
 
-    next = best_choice(candidates, table[left], at, at, candidates.size - 1).next
-    if next > at { widths.push(Pixels(candidates[next].width)) }
-    at = next
+    best = best_choice(candidates, table[left], at, at, candidates.size - 1)
+    proof best_is_least(candidates, original, left, table[left], at, best.download)
+    if best.next > at { widths.push(Pixels(candidates[best.next].width)) }
+    at = best.next
   }
 
   widths

@@ -4,7 +4,7 @@ import ./candidates { Candidate, find_candidates }
 import ./delivery { Plan, deliver }
 import ./layout { Screen }
 import ./picture { Picture }
-import ./rules { audience, expected_waste, rise_below, waste }
+import ./rules { all_visits, audience, expected_waste, rise_below, waste }
 import ./search { best_widths }
 
 // Chooses up to `max_versions` widths of a picture, with which the visits in the tally waste the
@@ -39,11 +39,18 @@ export fn plan(picture: Picture, screens: [Screen], max_versions: u32) -> Plan {
     visits: Int(total_visits(screens)),
   }
 
-  chosen = best_widths(find_candidates(picture, screens), original, max_versions)
+  candidates = find_candidates(picture, screens)
+  prove every candidate in candidates { candidate.area <= original.area } by {
+    rules.area_grows(picture, candidate.width, picture.width)
+  }
+
+  chosen = best_widths(candidates, original, max_versions)
   deliver(picture, screens, chosen)
 }
 
 fn total_visits(screens: [Screen]) -> i128 {
+  claim result == all_visits(screens)
+
   var total: i128 = 0
   for screen in screens { total += screen.visits }
   total

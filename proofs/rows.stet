@@ -1,11 +1,6 @@
-// Why the search finds the best widths.
+// Why splitting the range finds the best choice for each entry of a row.
 
 part of search
-
-// What's downloaded of `wider` when `narrower` is the file just below it.
-spec fn between(narrower: Candidate, wider: Candidate) -> Int {
-  (wider.visits - narrower.visits) * wider.area
-}
 
 // What's downloaded after `at` if `next` is chosen, with `row` for the visits that are left.
 spec fn outcome(candidates: [Candidate], row: [i128], at: Int, next: Int) -> Int {

@@ -1,0 +1,189 @@
+// Why the table leads to the best widths, given that each of its entries is the best choice.
+
+part of search
+
+// The least download after `at` with `spare` more versions, if the next is at most `high`.
+spec fn least_up_to(
+  candidates: [Candidate],
+  original: Candidate,
+  spare: Int,
+  at: Int,
+  high: Int,
+) -> Int {
+  require 0 <= at <= high < candidates.size
+  decreases (spare, high)
+
+  if spare <= 0 { return between(candidates[at], original) }
+
+  rest = least_up_to(candidates, original, spare - 1, high, candidates.size - 1)
+  download = between(candidates[at], candidates[high]) + rest
+  if high == at {
+    download
+  } else {
+    min(download, least_up_to(candidates, original, spare, at, high - 1))
+  }
+}
+
+// What the table should hold.
+spec fn least(candidates: [Candidate], original: Candidate, spare: Int, at: Int) -> Int {
+  require 0 <= at < candidates.size
+
+  least_up_to(candidates, original, spare, at, candidates.size - 1)
+}
+
+spec fn is_row(candidates: [Candidate], original: Candidate, spare: Int, row: [i128]) -> Bool {
+  row.size == candidates.size
+    and every at in 0..row.size { row[at] == least(candidates, original, spare, at) }
+}
+
+proof fn no_step_beats_least(
+  candidates: [Candidate],
+  original: Candidate,
+  spare: Int,
+  at: Int,
+  next: Int,
+  high: Int,
+) {
+  require 0 <= at <= next <= high < candidates.size, spare >= 1
+  decreases high
+
+  claim least_up_to(candidates, original, spare, at, high)
+    <= between(candidates[at], candidates[next]) + least(candidates, original, spare - 1, next)
+
+  if next < high {
+    no_step_beats_least(candidates, original, spare, at, next, high - 1)
+  }
+}
+
+proof fn spare_versions_cost_nothing(
+  candidates: [Candidate],
+  original: Candidate,
+  spare: Int,
+  at: Int,
+) {
+  require 0 <= at < candidates.size, spare >= 0
+  decreases spare
+
+  claim least(candidates, original, spare, at) <= between(candidates[at], original)
+
+  if spare > 0 {
+    no_step_beats_least(candidates, original, spare, at, at, candidates.size - 1)
+    spare_versions_cost_nothing(candidates, original, spare - 1, at)
+  }
+}
+
+// The best choice from one row is an entry of the next.
+proof fn best_is_least(
+  candidates: [Candidate],
+  original: Candidate,
+  spare: Int,
+  row: [i128],
+  at: Int,
+  download: Int,
+) {
+  require 0 <= at < candidates.size, spare >= 0, is_row(candidates, original, spare, row)
+  require is_least(candidates, row, at, download)
+
+  claim download == least(candidates, original, spare + 1, at)
+
+  prove every high in at..candidates.size {
+    download <= least_up_to(candidates, original, spare + 1, at, high)
+  }
+
+  prove every next in at..candidates.size {
+    least(candidates, original, spare + 1, at) <= outcome(candidates, row, at, next)
+  } by {
+    no_step_beats_least(candidates, original, spare + 1, at, next, candidates.size - 1)
+  }
+}
+
+// Any widths within the limit are one way through the table, so they can't beat its first entry.
+proof fn no_start_beats_least(
+  candidates: [Candidate],
+  original: Candidate,
+  limit: Int,
+  widths: [Pixels],
+) {
+  require are_in_order(candidates, original.width),
+    rise_below(widths, original.width),
+    widths.size <= limit
+  decreases widths.size
+
+  claim least(candidates, original, limit, 0)
+    <= download_within(candidates, widths)
+      + least(candidates, original, limit - widths.size, reached(candidates, widths))
+
+  if widths.size > 0 {
+    earlier = widths[..widths.size - 1]
+    no_start_beats_least(candidates, original, limit, earlier)
+    no_step_beats_least(
+      candidates,
+      original,
+      limit - earlier.size,
+      reached(candidates, earlier),
+      reached(candidates, widths),
+      candidates.size - 1,
+    )
+  }
+}
+
+// What the visits up to a candidate download if each gets just the width that it needs.
+spec fn ideal(candidates: [Candidate], at: Int) -> Int {
+  require 0 <= at < candidates.size
+
+  if at == 0 {
+    0
+  } else {
+    ideal(candidates, at - 1) + between(candidates[at - 1], candidates[at])
+  }
+}
+
+proof fn no_step_beats_ideal(candidates: [Candidate], at: Int, next: Int, top: Candidate) {
+  require never_shrink(candidates),
+    0 <= at <= next < candidates.size,
+    candidates[next].area <= top.area
+  decreases next
+
+  claim ideal(candidates, next) + between(candidates[next], top)
+    <= ideal(candidates, at) + between(candidates[at], top)
+
+  if at < next {
+    no_step_beats_ideal(candidates, at, next - 1, top)
+    prove (candidates[next].visits - candidates[next - 1].visits)
+        * (top.area - candidates[next].area)
+      >= 0
+  }
+}
+
+proof fn no_start_beats_ideal(candidates: [Candidate], top: Int, widths: [Pixels]) {
+  require are_in_order(candidates, top), never_shrink(candidates), rise_below(widths, top)
+  decreases widths.size
+
+  claim ideal(candidates, reached(candidates, widths)) <= download_within(candidates, widths)
+
+  if widths.size > 0 {
+    earlier = widths[..widths.size - 1]
+    next = reached(candidates, widths)
+    no_start_beats_ideal(candidates, top, earlier)
+    no_step_beats_ideal(candidates, reached(candidates, earlier), next, candidates[next])
+  }
+}
+
+// So when the limit allows every candidate, that's the best choice.
+proof fn all_is_best(candidates: [Candidate], original: Candidate, all: [Pixels], other: [Pixels]) {
+  require lead_up_to(candidates, original), rise_below(other, original.width)
+  require all.size == candidates.size - 1,
+    every i in 0..all.size { all[i] == candidates[i + 1].width }
+
+  claim download_with(candidates, original, all) <= download_with(candidates, original, other)
+
+  prove every count in 0..all.size + 1 { reached(candidates, all[..count]) == count }
+  prove every count in 0..all.size + 1 {
+    download_within(candidates, all[..count]) == ideal(candidates, count)
+  }
+
+  prove all[..all.size] == all
+
+  no_start_beats_ideal(candidates, original.width, other)
+  no_step_beats_ideal(candidates, reached(candidates, other), all.size, original)
+}
