@@ -3,9 +3,10 @@
 // A version only has to be as wide as the widest need that it serves, so the best widths are always
 // among those that some visitor needs exactly.
 
+import ./downloads { last_within }
 import ./layout { Pixels, Screen }
 import ./picture { Picture }
-import ./rules { all_visits, area }
+import ./rules { all_visits, area, visits_within }
 
 pub type Count = Int where it >= 0
 
@@ -35,18 +36,38 @@ pub spec fn never_shrink(candidates: [Candidate]) -> Bool {
   }
 }
 
+// Whether the candidates say how many visits each width below the original's is wide enough for.
+pub spec fn sum_up(candidates: [Candidate], picture: Picture, screens: [Screen]) -> Bool {
+  are_in_order(candidates, picture.width)
+    and never_shrink(candidates)
+    and (every candidate in candidates { candidate.area == area(picture, candidate.width) })
+    and every width in 0..Int(picture.width) {
+      candidates[last_within(candidates, width)].visits == visits_within(picture, screens, width)
+    }
+}
+
+spec fn needs_within(needs: [Need], width: Int) -> Int {
+  needs.sum(need => if need.width <= width { Int(need.visits) } else { 0 })
+}
+
 // Returns each width below the original's that some visit needs, in ascending order. Before them
 // comes an entry of width 0, which stands for having chosen nothing yet.
 pub fn find_candidates(picture: Picture, screens: [Screen]) -> List<Candidate> {
-  claim are_in_order(result, picture.width) and never_shrink(result)
-  claim every candidate in result {
-    candidate.area == area(picture, candidate.width) and candidate.visits <= all_visits(screens)
-  }
+  claim sum_up(result, picture, screens)
+  claim every candidate in result { candidate.visits <= all_visits(screens) }
 
   var needs =
     screens.map(screen => Need { width: picture.needed_width(screen), visits: screen.visits })
   prove needs.sum(need => need.visits) == all_visits(screens)
+  prove every width in 0..Int(picture.width) {
+    needs_within(needs, width) == visits_within(picture, screens, width)
+  }
+
   needs.sort_by_int(need => need.width)
+  prove every width in 0..Int(picture.width) {
+    needs_within(needs, width) == visits_within(picture, screens, width)
+  }
+
   prove needs.sum(need => need.visits) == all_visits(screens)
 
   var candidates: List<Candidate> = [Candidate { width: 0, area: 0, visits: 0 }]
@@ -54,15 +75,30 @@ pub fn find_candidates(picture: Picture, screens: [Screen]) -> List<Candidate> {
     invariant are_in_order(candidates, picture.width) and never_shrink(candidates)
     invariant every candidate in candidates { candidate.area == area(picture, candidate.width) }
     invariant candidates[candidates.size - 1].visits <= needs[..at].sum(each => each.visits)
+    invariant every width in 0..Int(picture.width) {
+      candidates[last_within(candidates, width)].visits == needs_within(needs[..at], width)
+    }
+
     invariant every i in at..needs.size { candidates[candidates.size - 1].width <= needs[i].width }
 
     if need.visits == 0 or need.width == picture.width { continue }
 
+    spec before = candidates
     last = candidates[candidates.size - 1]
     proof rules.area_grows(picture, last.width, need.width)
     if last.width == need.width { _ = candidates.pop() }
     visits = last.visits + Int(need.visits)
     candidates.push(Candidate { width: need.width, area: picture.area_at(need.width), visits })
+    prove last_within(before, need.width) == before.size - 1
+    prove every width in 0..Int(picture.width) {
+      candidates[last_within(candidates, width)].visits == needs_within(needs[..at + 1], width)
+    } by {
+      prove if width < need.width { last_within(candidates, width) == last_within(before, width) }
+      prove if width >= need.width {
+        last_within(candidates, width) == candidates.size - 1
+          and last_within(before, width) == before.size - 1
+      }
+    }
   }
 
   candidates

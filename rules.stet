@@ -51,6 +51,11 @@ pub spec fn waste(picture: Picture, screens: [Screen], widths: [Pixels]) -> Int 
 
 pub spec fn all_visits(screens: [Screen]) -> Int { screens.sum(screen => screen.visits) }
 
+// The visits that a file of some width is wide enough for.
+pub spec fn visits_within(picture: Picture, screens: [Screen], width: Int) -> Int {
+  screens.sum(screen => if need(picture, screen) <= width { Int(screen.visits) } else { 0 })
+}
+
 // The waste of an average visit, rounded up.
 pub spec fn expected_waste(picture: Picture, screens: [Screen], widths: [Pixels]) -> Int {
   visits = max(all_visits(screens), 1)

@@ -1,10 +1,15 @@
 // Chooses which widths of each picture to generate, so that visitors waste the fewest pixels.
 
-import ./candidates { Candidate, find_candidates }
+part proofs/waste
+
+import ./candidates { Candidate, find_candidates, sum_up }
 import ./delivery { Plan, deliver }
-import ./layout { Screen }
+import ./downloads { are_candidates, between, download_with, download_within, reached, widest }
+import ./layout { Pixels, Screen }
 import ./picture { Picture }
-import ./rules { all_visits, audience, expected_waste, rise_below, waste }
+import ./rules {
+  all_visits, area, audience, expected_waste, need, rise_below, served, visits_within, waste,
+}
 import ./search { best_widths }
 
 // Chooses up to `max_versions` widths of a picture, with which the visits in the tally waste the
@@ -33,6 +38,13 @@ export fn plan(picture: Picture, screens: [Screen], max_versions: u32) -> Plan {
   claim result.total_waste == waste(picture, screens, widths)
   claim result.expected_waste == expected_waste(picture, screens, widths)
 
+  // No other widths within the limit waste less.
+  claim every other: [Pixels] {
+    if other.size <= max_versions and rise_below(other, picture.width) {
+      result.total_waste <= waste(picture, screens, other)
+    }
+  }
+
   original = Candidate {
     width: picture.width,
     area: picture.area_at(picture.width),
@@ -45,6 +57,17 @@ export fn plan(picture: Picture, screens: [Screen], max_versions: u32) -> Plan {
   }
 
   chosen = best_widths(candidates, original, max_versions)
+  prove every other: [Pixels] {
+    if other.size <= max_versions and rise_below(other, picture.width) {
+      waste(picture, screens, chosen) <= waste(picture, screens, other)
+    }
+  } by {
+    download_gives_waste(picture, screens, candidates, original, chosen)
+    if rise_below(other, picture.width) {
+      download_gives_waste(picture, screens, candidates, original, other)
+    }
+  }
+
   deliver(picture, screens, chosen)
 }
 
