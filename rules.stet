@@ -35,6 +35,12 @@ pub spec fn served(widths: [Pixels], top: Int, needed: Int) -> Int {
 
 // The positions of the screens that get the file of some width, in order.
 pub spec fn audience(picture: Picture, screens: [Screen], widths: [Pixels], width: Int) -> [Int] {
+  claim every index: Int {
+    result.has(index)
+      == (0 <= index < screens.size
+        and served(widths, picture.width, need(picture, screens[index])) == width)
+  }
+
   last = screens.last() else return []
   earlier = audience(picture, screens[..screens.size - 1], widths, width)
   gets_it = served(widths, picture.width, need(picture, last)) == width
