@@ -53,6 +53,8 @@ spec fn needs_within(needs: [Need], width: Int) -> Int {
 // Returns each width below the original's that some visit needs, in ascending order. Before them
 // comes an entry of width 0, which stands for having chosen nothing yet.
 pub fn find_candidates(picture: Picture, screens: [Screen]) -> List<Candidate> {
+  proved require all_visits(screens) <= Int.max_value()
+
   claim sum_up(result, picture, screens)
   claim every candidate in result { candidate.visits <= all_visits(screens) }
 
@@ -83,6 +85,7 @@ pub fn find_candidates(picture: Picture, screens: [Screen]) -> List<Candidate> {
 
     if need.visits == 0 or need.width == picture.width { continue }
 
+    prove needs[..at + 1].sum(each => each.visits) <= all_visits(screens)
     spec before = candidates
     last = candidates[candidates.size - 1]
     proof rules.area_grows(picture, last.width, need.width)

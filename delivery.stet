@@ -4,6 +4,9 @@ import ./layout { Pixels, Screen }
 import ./picture { Picture }
 import ./rules { all_visits, audience, rise_below, served, waste }
 
+// No picture has more pixels than this, so the waste of 2^63 visits fits in an i128.
+const max_area = 1 << 62
+
 // One file of a picture.
 pub data Version {
   width: Pixels,
@@ -30,7 +33,7 @@ pub spec fn Plan.widths(self) -> [Pixels] { @versions.map(version => version.wid
 
 // Gives each screen its file.
 pub fn deliver(picture: Picture, screens: [Screen], widths: [Pixels]) -> Plan {
-  proved require rise_below(widths, picture.width)
+  proved require rise_below(widths, picture.width) and all_visits(screens) <= Int.max_value()
 
   claim result.widths() == widths
   claim every version in result.versions { version.height == picture.height_at(version.width) }
@@ -49,7 +52,7 @@ pub fn deliver(picture: Picture, screens: [Screen], widths: [Pixels]) -> Plan {
   for index, screen in screens {
     invariant total_waste == waste(picture, screens[..index], widths) and total_waste >= 0
     invariant visits == all_visits(screens[..index])
-    invariant if visits == 0 { total_waste == 0 }
+    invariant total_waste <= visits * max_area
     invariant versions.size == widths.size
     invariant original.width == picture.width and original.height == picture.height
     invariant original.screens == audience(picture, screens[..index], widths, original.width)
@@ -66,6 +69,9 @@ pub fn deliver(picture: Picture, screens: [Screen], widths: [Pixels]) -> Plan {
     edit file = if at < widths.size { versions[at] } else { original }
     prove file.width == served(widths, picture.width, needed)
     proof rules.area_grows(picture, needed, file.width)
+    proof rules.area_grows(picture, file.width, picture.width)
+    prove rules.area(picture, picture.width) <= max_area
+    prove all_visits(screens[..index + 1]) <= all_visits(screens)
     file.screens.push(index)
     total_waste += i128(screen.visits) * (picture.area_at(file.width) - picture.area_at(needed))
     visits += screen.visits
@@ -75,10 +81,14 @@ pub fn deliver(picture: Picture, screens: [Screen], widths: [Pixels]) -> Plan {
 }
 
 fn version_of(picture: Picture, width: Pixels) -> Version {
+  require width <= picture.width
+
   Version { width, height: picture.height_at(width), screens: [] }
 }
 
 // It rounds up, so that only a plan that wastes nothing reports 0.
 fn per_visit(total: i128, visits: i128) -> Int {
+  proved require 0 <= visits <= Int.max_value() and 0 <= total <= visits * max_area
+
   if visits == 0 { 0 } else { Int((total + visits - 1) / visits) }
 }

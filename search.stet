@@ -48,7 +48,7 @@ pub fn best_widths(candidates: [Candidate], original: Candidate, limit: Size) ->
   var table: List<Row> = [candidates.map(candidate => download_between(candidate, original))]
   while table.size < limit {
     invariant table.size >= 1
-      and every spare, row in table { is_row(candidates, original, spare, row) }
+      and every spare, row in table { is_row(candidates, original, spare, row) and has_room(row) }
 
     row = next_row(candidates, table[table.size - 1])
     prove every at in 0..row.size { row[at] == least(candidates, original, table.size, at) } by {
@@ -82,13 +82,14 @@ fn download_between(narrower: Candidate, wider: Candidate) -> i128 {
 
 // Returns the row that allows one more version than `row` does.
 fn next_row(candidates: [Candidate], row: [i128]) -> Row {
-  proved require never_shrink(candidates) and row.size == candidates.size >= 1
+  proved require never_shrink(candidates) and row.size == candidates.size >= 1 and has_room(row)
 
-  claim result.size == row.size
+  claim result.size == row.size and has_room(result)
   claim every at in 0..row.size { is_least(candidates, row, at, result[at]) }
 
   var filled = List.filled(candidates.size, i128(0))
   fill(candidates, row, edit filled, 0, candidates.size, 0, candidates.size - 1)
+  prove every at in 0..row.size { 0 <= filled[at] <= outcome(candidates, row, at, at) }
   filled
 }
 
@@ -105,7 +106,9 @@ fn fill(
   low: Size,
   high: Size,
 ) {
-  proved require never_shrink(candidates) and row.size == candidates.size == filled.size
+  proved require never_shrink(candidates)
+    and row.size == candidates.size == filled.size
+    and has_room(row)
   proved require start <= end <= high + 1 and low <= high < candidates.size
   proved require every at in start..end { holds_best(candidates, row, at, low, high) }
 
@@ -135,7 +138,7 @@ fn fill(
 // Tries each candidate from `low` to `high` as the next one after `at`, with `row` for the visits
 // that are left. Choosing `at` itself leaves a version unused. In a tie, the narrowest wins.
 fn best_choice(candidates: [Candidate], row: [i128], at: Size, low: Size, high: Size) -> Choice {
-  proved require at <= low <= high < candidates.size == row.size
+  proved require at <= low <= high < candidates.size == row.size and has_room(row)
 
   claim low <= result.next <= high and result.download == outcome(candidates, row, at, result.next)
   claim every next in low..high + 1 { result.download <= outcome(candidates, row, at, next) }

@@ -19,6 +19,9 @@ export fn plan(picture: Picture, screens: [Screen], max_versions: u32) -> Plan {
 
   spec widths = result.widths()
 
+  claim never panics except ["deep recursion"]
+  claim terminates
+
   // The limit is kept, and nothing is enlarged.
   claim result.versions.size <= max_versions and rise_below(widths, picture.width)
   claim every version in result.versions {

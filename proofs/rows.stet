@@ -2,6 +2,11 @@
 
 part of search
 
+// Whether a row's entries are small enough that a step can be added to one.
+spec fn has_room(row: [i128]) -> Bool {
+  every download in row { 0 <= download < 1 << 126 }
+}
+
 // What's downloaded after `at` if `next` is chosen, with `row` for the visits that are left.
 spec fn outcome(candidates: [Candidate], row: [i128], at: Int, next: Int) -> Int {
   require 0 <= at < candidates.size, 0 <= next < candidates.size, row.size == candidates.size
