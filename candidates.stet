@@ -61,16 +61,11 @@ pub fn find_candidates(picture: Picture, screens: [Screen]) -> List<Candidate> {
   var needs =
     screens.map(screen => Need { width: picture.needed_width(screen), visits: screen.visits })
   prove needs.sum(need => need.visits) == all_visits(screens)
-  prove every width in 0..Int(picture.width) {
-    needs_within(needs, width) == visits_within(picture, screens, width)
-  }
 
   needs.sort_by_int(need => need.width)
   prove every width in 0..Int(picture.width) {
     needs_within(needs, width) == visits_within(picture, screens, width)
   }
-
-  prove needs.sum(need => need.visits) == all_visits(screens)
 
   var candidates: List<Candidate> = [Candidate { width: 0, area: 0, visits: 0 }]
   for at, need in needs {
@@ -85,7 +80,6 @@ pub fn find_candidates(picture: Picture, screens: [Screen]) -> List<Candidate> {
 
     if need.visits == 0 or need.width == picture.width { continue }
 
-    prove needs[..at + 1].sum(each => each.visits) <= all_visits(screens)
     spec before = candidates
     last = candidates[candidates.size - 1]
     proof rules.area_grows(picture, last.width, need.width)
@@ -93,15 +87,6 @@ pub fn find_candidates(picture: Picture, screens: [Screen]) -> List<Candidate> {
     visits = last.visits + Int(need.visits)
     candidates.push(Candidate { width: need.width, area: picture.area_at(need.width), visits })
     prove last_within(before, need.width) == before.size - 1
-    prove every width in 0..Int(picture.width) {
-      candidates[last_within(candidates, width)].visits == needs_within(needs[..at + 1], width)
-    } by {
-      prove if width < need.width { last_within(candidates, width) == last_within(before, width) }
-      prove if width >= need.width {
-        last_within(candidates, width) == candidates.size - 1
-          and last_within(before, width) == before.size - 1
-      }
-    }
   }
 
   candidates

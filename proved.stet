@@ -34,7 +34,6 @@ pub proof fn nobody_is_left_without_a_picture(
 
   if plan(picture, screens, limit) returns made {
     width = rules.served(made.widths(), picture.width, rules.need(picture, screens[index]))
-    prove width == picture.width or any i in 0..made.versions.size { made.widths()[i] == width }
     prove every version in made.versions { version.screens.has(index) == (version.width == width) }
     prove made.original.screens.has(index) == (width == picture.width)
   }

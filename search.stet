@@ -89,7 +89,6 @@ fn next_row(candidates: [Candidate], row: [i128]) -> Row {
 
   var filled = List.filled(candidates.size, i128(0))
   fill(candidates, row, edit filled, 0, candidates.size, 0, candidates.size - 1)
-  prove every at in 0..row.size { 0 <= filled[at] <= outcome(candidates, row, at, at) }
   filled
 }
 
@@ -120,8 +119,6 @@ fn fill(
 
   middle = (start + end) / 2
   best = best_choice(candidates, row, middle, max(low, middle), high)
-  prove holds_best(candidates, row, middle, low, high)
-  prove is_least(candidates, row, middle, best.download)
   prove every at in start..middle { holds_best(candidates, row, at, low, best.next) } by {
     best_splits(candidates, row, middle, best.next, at, low, high)
   }
@@ -149,9 +146,6 @@ fn best_choice(candidates: [Candidate], row: [i128], at: Size, low: Size, high: 
   }
 
   for next in low + 1..high + 1 {
-    invariant low <= best.next < next and best.download == outcome(candidates, row, at, best.next)
-    invariant every tried in low..next { best.download <= outcome(candidates, row, at, tried) }
-
     download = download_between(candidates[at], candidates[next]) + row[next]
     if download < best.download { best = Choice { next, download } }
   }

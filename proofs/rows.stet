@@ -49,6 +49,7 @@ proof fn wider_gains(
   claim outcome(candidates, row, late, wide) - outcome(candidates, row, late, narrow)
     <= outcome(candidates, row, early, wide) - outcome(candidates, row, early, narrow)
 
+  // The two sides differ by this product, and neither factor is negative.
   prove (candidates[late].visits - candidates[early].visits)
       * (candidates[wide].area - candidates[narrow].area)
     >= 0
@@ -79,6 +80,7 @@ proof fn best_splits(
       wider_gains(candidates, row, at, middle, best, next)
     }
   } else {
+    // A narrower choice that lost for the middle entry loses by at least as much after it.
     prove every next in at..best {
       outcome(candidates, row, at, best) <= outcome(candidates, row, at, next)
     } by {

@@ -147,12 +147,7 @@ proof fn no_step_beats_ideal(candidates: [Candidate], at: Int, next: Int, top: C
   claim ideal(candidates, next) + between(candidates[next], top)
     <= ideal(candidates, at) + between(candidates[at], top)
 
-  if at < next {
-    no_step_beats_ideal(candidates, at, next - 1, top)
-    prove (candidates[next].visits - candidates[next - 1].visits)
-        * (top.area - candidates[next].area)
-      >= 0
-  }
+  if at < next { no_step_beats_ideal(candidates, at, next - 1, top) }
 }
 
 proof fn no_start_beats_ideal(candidates: [Candidate], top: Int, widths: [Pixels]) {
@@ -176,13 +171,6 @@ proof fn all_is_best(candidates: [Candidate], original: Candidate, all: [Pixels]
     every i in 0..all.size { all[i] == candidates[i + 1].width }
 
   claim download_with(candidates, original, all) <= download_with(candidates, original, other)
-
-  prove every count in 0..all.size + 1 { reached(candidates, all[..count]) == count }
-  prove every count in 0..all.size + 1 {
-    download_within(candidates, all[..count]) == ideal(candidates, count)
-  }
-
-  prove all[..all.size] == all
 
   no_start_beats_ideal(candidates, original.width, other)
   no_step_beats_ideal(candidates, reached(candidates, other), all.size, original)

@@ -81,8 +81,6 @@ proof fn trimming_saves(
     narrower = candidates[reached(candidates, earlier)]
     trimmed = candidates[reached(candidates, widths)]
     rules.area_grows(picture, trimmed.width, widest(widths))
-    prove narrower.visits == visits_within(picture, screens, widest(earlier))
-    prove trimmed.visits == visits_within(picture, screens, widest(widths))
     prove narrower.visits <= trimmed.visits
     prove between(narrower, trimmed)
       <= (trimmed.visits - narrower.visits) * area(picture, widest(widths))
@@ -107,6 +105,4 @@ proof fn download_gives_waste(
 
   trimming_saves(picture, screens, candidates, widths)
   original_serves_the_rest(picture, screens, widths)
-  prove candidates[reached(candidates, widths)].visits
-    == visits_within(picture, screens, widest(widths))
 }
