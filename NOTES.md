@@ -16,3 +16,21 @@
 4. No other choice of widths within the limit wastes fewer pixels.
 5. The reported waste is what the listed visitors really download beyond what they need.
 6. Allowing one more version never increases the reported waste.
+
+## Other rules that a user would notice
+- A screen that shows the picture wider than the original needs just the original, and wastes
+  nothing. The blur that it sees isn't counted.
+- A picture whose slot has no room, such as a hidden one, needs a width of 1 pixel, since a browser
+  may still download it. So a plan may have a version that's 1 pixel wide.
+- A version is only generated if it lowers the waste, so there may be fewer than the limit. A limit
+  of 0 is allowed, and gives every screen the original.
+- If several plans waste the same, the one whose narrowest version is narrowest wins, and so on up.
+  The order of the tally doesn't matter.
+- A row with no visits gets a file, but doesn't affect the choice. Repeated rows add up. A tally with
+  no visits at all gives no versions and no waste.
+- A height that falls on a half is rounded up.
+- A rule's range includes both its ends, and `min_screen` can't be above `max_screen`.
+- These ranges keep the arithmetic exact. A picture's sides and a screen's width are from 1 to
+  2^31 - 1. A density is above 0 and at most 1000, with up to four decimal places, so round what a
+  browser reports to four. A percent is from 0 to 10,000, with up to two places. There's at least
+  one column. The visits add up to less than 2^63.

@@ -2,3 +2,87 @@
 
 A library that chooses which widths of each website picture to generate, so that visitors download
 the fewest pixels that they don't need. It's written in Stet and called from Rust.
+
+Give `plan` a picture's size and layout, a tally of your visitors' screens, and a limit on versions.
+It returns the sizes to generate, the screens that each serves, and the waste. You resize the files.
+
+## Using it
+Build the crate, and add `stet_srcset = { path = "dist/rust" }`, by its path from your own crate, to
+your dependencies.
+
+    stet release srcset.stet --lib rust -o dist/rust
+
+```rust
+use stet_srcset::{plan, Fluid, Picture, Rule, Screen, Slot};
+
+fn main() -> Result<(), Box<dyn std::error::Error>> {
+    // It's as wide as a phone, and from 768 pixels up it's one of three columns.
+    let grid = Fluid { max_width: Some(1200), gaps: 60, columns: 3, ..Fluid::default() };
+    let layout = vec![Rule { slot: Slot::Fluid(grid), min_screen: 768, max_screen: None }];
+    let picture = Picture { width: 3000, height: 2000, layout };
+    let screens = [
+        Screen { width: 390, density: "3".parse()?, visits: 500 },
+        Screen { width: 412, density: "2.625".parse()?, visits: 200 },
+        Screen { width: 1920, density: "1".parse()?, visits: 300 },
+    ];
+
+    let plan = plan(&picture, &screens, 2)?;
+    for version in &plan.versions {
+        println!("{}x{} for screens {:?}", version.width, version.height, version.screens);
+    }
+    println!("{} pixels wasted per visit", plan.expected_waste);
+    Ok(())
+}
+```
+```text
+380x253 for screens [2]
+1170x780 for screens [0, 1]
+26496 pixels wasted per visit
+```
+hosts/rust is a small site builder that reads its tally from a file:
+
+    cargo run --manifest-path hosts/rust/Cargo.toml -- hosts/rust/screens.csv 3
+
+## What it means
+- **Layout.** As with HTML's `sizes`, the first rule whose range has the screen's width decides, and
+  if none does, the picture fills the screen. A slot is a fixed number of CSS pixels, or
+  `(min(percent vw, max_width) - gaps) / columns`. `shown_width` gives the result in device pixels,
+  rounded up.
+- **The original** is always published, and doesn't count toward the limit. List it in your `srcset`
+  after the versions. `plan.original.screens` has the screens that get it.
+- **Waste** is the pixels (width times height) of the file that a screen gets, less those of a file
+  of just the width that it needs. `total_waste` adds that up over every visit, and
+  `expected_waste` is the average, rounded up.
+- **Bad input,** such as a width or a density of 0, is an `InvalidArgument` error that names the
+  broken rule. NOTES.md has the ranges.
+
+A picture takes about a millisecond with a tally of 5,000 rows, and a tenth of a second with a
+million. The search keeps 16 bytes for each different needed width and each version allowed, so
+it only takes much memory if you allow thousands of versions (1 GB for 7,700 of them).
+
+## What's proved
+For every input that `plan` accepts:
+- It keeps to the limit. Each version is narrower than the original and no taller, and has its shape
+  to the nearest pixel, with a height of at least 1.
+- Every listed screen gets the smallest version that's wide enough, or the original if none is.
+- The reported waste is that of the returned versions, and no other set of widths below the
+  original's and within the limit wastes less.
+- Allowing more versions never increases the total or the expected waste.
+- It ends, and no sum overflows and no index is out of range. It could still run out of memory or
+  stack, though its one recursion halves its range each time.
+
+## What's only tested
+The proofs take each screen's width from `shown_width`, so working that out from the layout rules is
+only tested. So are the tie-breaks, that no version is generated needlessly, the refusal of bad
+input, and the Rust caller. Plans are also compared with slow searches of every width, in Stet and in
+Rust.
+
+## Where things are
+| File | What it has |
+|-|-|
+| srcset.stet | `plan`, and its claims |
+| layout.stet, picture.stet | How wide a picture appears, and its size when it's scaled |
+| candidates.stet, search.stet | The widths worth generating, and the best choice of them |
+| delivery.stet | Each screen's file, and the waste |
+| rules.stet, downloads.stet, proved.stet, proofs/ | The claims' terms, and the proofs |
+| hosts/rust, test/hosts.sh | The Rust caller, and the script that runs its tests |
