@@ -51,3 +51,23 @@ test "the widest slot on the densest screen doesn't overflow" {
   widest = screen(2_147_483_647, 1000)
   expect fluid_width(Fluid { percent: 10_000 }, widest) == 214_748_364_700_000
 }
+
+type Short = u32 where it <= 4000
+type Columns = u32 where 1 <= it <= 12
+
+test "a width is the CSS formula's, rounded up" (
+  width: Short,
+  percent: u16,
+  most: Short,
+  gaps: u8,
+  columns: Columns,
+  density: u16,
+) {
+  fluid = Fluid { percent: Percent.units(percent), max_width: most, gaps, columns }
+  shown_on = screen(Pixels(width + 1), Density.units(Int(density) + 1))
+  container = min(F64(shown_on.width) * F64(fluid.percent) / 100.0, F64(most))
+  exact = max(container - F64(gaps), 0.0) / F64(columns) * F64(shown_on.density)
+
+  // The margin is for the floats' own error. The cases above pin the rounding exactly.
+  expect exact - 1e-9 <= F64(fluid_width(fluid, shown_on)) < exact + 1.0 + 1e-9
+}

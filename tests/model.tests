@@ -34,20 +34,20 @@ fn Model.waste(self, widths: [Int]) -> Int {
   })
 }
 
-// Returns the least waste within the limit, and the fewest versions that reach it.
-fn Model.best(self, limit: Int) -> (Int, Int) {
-  var best = (@waste([]), 0)
+// Returns the widths that waste the least. In a tie the fewest win, and then the narrowest.
+fn Model.best(self, limit: Int) -> List<Int> {
+  var best = (@waste([]), 0, List<Int>())
   for bits in 0..1 << @width {
     var widths = List<Int>()
     for width in 1..=@width {
       if (bits >> (width - 1)) & 1 == 1 { widths.push(width) }
     }
 
-    outcome = (@waste(widths), widths.size)
+    outcome = (@waste(widths), widths.size, widths)
     if widths.size <= limit and outcome < best { best = outcome }
   }
 
-  best
+  best.2
 }
 
 fn screen_of(visitor: Visitor) -> Screen {
@@ -60,9 +60,10 @@ fn expect_best_plan(model: Model, limit: u32) {
   result = plan(picture, model.tally.map(screen_of), limit)
   widths = result.versions.map(version => Int(version.width))
 
-  (least_waste, fewest_versions) = model.best(limit)
-  expect result.total_waste == least_waste and model.waste(widths) == least_waste
-  expect widths.size == fewest_versions
+  expect widths == model.best(limit)
+
+  least_waste = model.waste(widths)
+  expect result.total_waste == least_waste
   expect result.expected_waste == least_waste.ceil_div(max(model.tally.sum(v => Int(v.visits)), 1))
 
   for file in result.versions + [result.original] {
