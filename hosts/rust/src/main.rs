@@ -1,4 +1,5 @@
 //! A small site builder, which prints the files to generate for each picture of a sample site.
+use std::io::{self, Write};
 use std::{env, error::Error, fs, process::ExitCode};
 use stet_srcset::{plan, Fluid, Picture, Plan, Rule, Screen, Slot, Version};
 
@@ -21,7 +22,7 @@ fn run() -> Result<(), Box<dyn Error>> {
     let screens = read_tally(path).map_err(|error| format!("{path}: {error}"))?;
 
     for (name, picture) in sample_site() {
-        print_plan(name, &plan(&picture, &screens, limit)?, &screens);
+        print_plan(name, &plan(&picture, &screens, limit)?, &screens)?;
     }
     Ok(())
 }
@@ -56,12 +57,13 @@ fn parse_screen(line: &str) -> Result<Screen, Box<dyn Error>> {
     Ok(Screen { width: width.parse()?, density: density.parse()?, visits: visits.parse()? })
 }
 
-fn print_plan(name: &str, plan: &Plan, screens: &[Screen]) {
-    println!("{name}: {} pixels wasted per visit", plan.expected_waste);
+fn print_plan(name: &str, plan: &Plan, screens: &[Screen]) -> io::Result<()> {
+    let mut out = io::stdout().lock();
+    writeln!(out, "{name}: {} pixels wasted per visit", plan.expected_waste)?;
     for version in &plan.versions {
-        println!("  generate {}", describe(version, screens));
+        writeln!(out, "  generate {}", describe(version, screens))?;
     }
-    println!("  original {}", describe(&plan.original, screens));
+    writeln!(out, "  original {}", describe(&plan.original, screens))
 }
 
 fn describe(file: &Version, screens: &[Screen]) -> String {
