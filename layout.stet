@@ -2,6 +2,8 @@
 
 must only panic explicitly
 
+import ./slots { decides, is_in_range, just_fills }
+
 // A width or a height. The upper limit is that of a PNG file.
 pub type Pixels = u32 where 1 <= it <= 2_147_483_647
 
@@ -41,6 +43,15 @@ pub data Rule {
 // Returns how many device pixels wide a picture appears on a screen, rounded up. As with HTML's
 // `sizes`, the first rule that applies decides, and if none does, the picture fills the screen.
 export fn shown_width(layout: [Rule], screen: Screen) -> u64 {
+  claim never panics
+  claim every at, rule in layout {
+    if decides(layout, at, screen) { just_fills(result, rule.slot, screen) }
+  }
+
+  claim if not layout.any(rule => is_in_range(rule, screen)) {
+    just_fills(result, Slot.fixed(screen.width), screen)
+  }
+
   rule = layout.first_where(rule => rule.applies_to(screen))
   slot = rule?.slot else Slot.fixed(screen.width)
   slot.device_width(screen)
@@ -56,6 +67,8 @@ const units_per_density = 10_000
 
 // The only rounding is in the last step, so a width that's exactly whole is never one too large.
 fn Slot.device_width(self, screen: Screen) -> u64 {
+  claim just_fills(result, self, screen)
+
   (parts, columns) = match self {
     :fixed(width) => (Int(width) * parts_per_pixel, 1)
     :fluid(fluid) => (fluid.content_parts(screen), Int(fluid.columns))

@@ -1,6 +1,6 @@
-// What follows from the claims on `plan`.
+// What follows from the claims on `plan` and `shown_width`.
 
-import ./layout { Screen, shown_width }
+import ./layout { Rule, Screen, shown_width }
 import ./picture { Picture }
 import ./rules
 import ./srcset { plan }
@@ -63,4 +63,29 @@ pub proof fn nobody_gets_too_narrow_or_too_wide_a_file(
       }
     }
   }
+}
+
+// This and the next are worded without the terms that `shown_width`'s claims use.
+pub proof fn a_denser_screen_never_needs_fewer_pixels(
+  layout: [Rule],
+  plain: Screen,
+  dense: Screen,
+) {
+  require plain.width == dense.width, plain.density <= dense.density
+
+  claim shown_width(layout, plain) <= shown_width(layout, dense)
+}
+
+pub proof fn a_picture_that_fits_the_page_never_needs_more_than_the_screen(
+  layout: [Rule],
+  screen: Screen,
+) {
+  require every rule in layout {
+    match rule.slot {
+      :fixed(width) => width <= screen.width
+      :fluid(fluid) => fluid.percent <= 100
+    }
+  }
+
+  claim shown_width(layout, screen) <= shown_width([], screen)
 }
