@@ -1,0 +1,104 @@
+// A plain model of layout rules, in exact fractions. It calls none of the library's helpers.
+
+import ../layout { Density, Fluid, Percent, Pixels, Rule, Screen, Slot, shown_width }
+
+data Fraction { top: i128, bottom: i128 }
+
+fn whole(number: u32) -> Fraction { Fraction { top: number, bottom: 1 } }
+
+fn Fraction.is_below(self, other: Fraction) -> Bool { @top * other.bottom < other.top * @bottom }
+
+fn css_width(slot: Slot, screen: Screen) -> Fraction {
+  fluid = match slot {
+    :fixed(width) => return whole(width)
+    :fluid(fluid) => fluid
+  }
+
+  var container = Fraction { top: i128(screen.width) * fluid.percent.units, bottom: 100 * 100 }
+  if fluid.max_width is some(most) and whole(most).is_below(container) { container = whole(most) }
+  if container.is_below(whole(fluid.gaps)) { return whole(0) }
+
+  Fraction {
+    top: container.top - container.bottom * fluid.gaps,
+    bottom: container.bottom * fluid.columns,
+  }
+}
+
+pub fn model_width(layout: [Rule], screen: Screen) -> Int {
+  // Going backward, each rule that applies overrides those after it.
+  var css = whole(screen.width)
+  for rule in reverse layout {
+    if screen.width < rule.min_screen { continue }
+    if rule.max_screen is some(most) and screen.width > most { continue }
+    css = css_width(rule.slot, screen)
+  }
+
+  top = css.top * screen.density.units
+  bottom = css.bottom * 10_000
+  Int(top / bottom) + Int(top % bottom != 0)
+}
+
+// A rule for screens up to about 10 pixels wide, so that ranges overlap and widths meet their ends.
+type Tiny = u32 where it <= 10
+type Columns = u32 where 1 <= it <= 3
+type Thirds = Int where 0 <= it <= 6
+
+pub data TinyRule {
+  min_screen: Tiny,
+  span: Tiny?,
+  fixed: Tiny?,
+  thirds: Thirds,
+  max_width: Tiny?,
+  gaps: Tiny,
+  columns: Columns,
+}
+
+pub type TinyLayout = List<TinyRule> where it.size <= 4
+
+pub fn layout_of(rules: [TinyRule]) -> List<Rule> {
+  rules.map(rule => {
+    fluid = Fluid {
+      percent: Percent.units(rule.thirds * 10_000 / 3),
+      max_width: rule.max_width,
+      gaps: rule.gaps / 3,
+      columns: rule.columns,
+    }
+
+    Rule {
+      slot: if rule.fixed is some(width) { :fixed(width) } else { :fluid(fluid) },
+      min_screen: rule.min_screen,
+      max_screen: rule.span.map(span => rule.min_screen + span),
+    }
+  })
+}
+
+const densities: List<Density> = [0.0001, 0.5, 1, 1.3333, 2.625, 3]
+
+test "overlapping rules give the model's width on every small screen" (rules: TinyLayout) {
+  layout = layout_of(rules)
+  for width in 1..=21 {
+    for density in densities {
+      screen = Screen { width: Pixels(width), density, visits: 1 }
+      expect shown_width(layout, screen) == model_width(layout, screen)
+    }
+  }
+}
+
+type AnyLayout = List<Rule> where it.size <= 8
+
+test "any rules give the model's width at and beside the ends of their ranges" (
+  layout: AnyLayout,
+  screen: Screen,
+) {
+  var widths: List<Int> = [screen.width]
+  for rule in layout {
+    for end in [Int(rule.min_screen), Int(rule.max_screen else 0)] {
+      widths.extend([end - 1, end, end + 1])
+    }
+  }
+
+  for width in widths.filter_map(width => Pixels.of(width)) {
+    beside = Screen { ..screen, width }
+    expect shown_width(layout, beside) == model_width(layout, beside)
+  }
+}
