@@ -1,7 +1,8 @@
 // Compares plans with a slow model that tries every set of widths. It calls none of the library's
 // helpers.
 
-import ../layout { Density, Pixels, Screen }
+import ./layout_model { TinyLayout, layout_of, model_width }
+import ../layout { Density, Pixels, Rule, Screen }
 import ../picture { Picture }
 import ../srcset { plan }
 
@@ -12,10 +13,10 @@ type Visits = u64 where it <= 20
 data Visitor { width: Side, is_dense: Bool, visits: Visits }
 type Tally = List<Visitor> where it.size <= 12
 
-data Model { width: Int, height: Int, tally: List<Visitor> }
+data Model { width: Int, height: Int, layout: List<Rule>, tally: List<Visitor> }
 
 fn Model.needed(self, visitor: Visitor) -> Int {
-  min(if visitor.is_dense { 2 * visitor.width } else { visitor.width }, @width)
+  min(max(model_width(@layout, screen_of(visitor)), 1), @width)
 }
 
 fn Model.height_at(self, width: Int) -> Int {
@@ -56,7 +57,12 @@ fn screen_of(visitor: Visitor) -> Screen {
 }
 
 fn expect_best_plan(model: Model, limit: u32) {
-  picture = Picture { width: Pixels(model.width), height: Pixels(model.height), layout: [] }
+  picture = Picture {
+    width: Pixels(model.width),
+    height: Pixels(model.height),
+    layout: model.layout,
+  }
+
   result = plan(picture, model.tally.map(screen_of), limit)
   widths = result.versions.map(version => Int(version.width))
 
@@ -84,14 +90,41 @@ test "a plan is the best of all sets of widths" (
   tally: Tally,
   limit: Limit,
 ) {
-  expect_best_plan(Model { width, height, tally }, limit)
+  expect_best_plan(Model { width, height, layout: [], tally }, limit)
 }
 
 // A generated tally seldom has more needs than the limit, and only then is there a choice to make.
 test "a plan is the best when every width is needed" (height: Side, visits: [Visits; 9]) {
   tally = List.filled_by(9, i => Visitor { width: Side(i + 1), is_dense: false, visits: visits[i] })
   for limit in 0..9 {
-    expect_best_plan(Model { width: 9, height, tally }, u32(limit))
+    expect_best_plan(Model { width: 9, height, layout: [], tally }, u32(limit))
+  }
+}
+
+// Rules can make a wider screen need less, hide the picture, or show it wider than the original.
+test "a plan is the best for a picture with layout rules" (
+  width: Side,
+  height: Side,
+  rules: TinyLayout,
+  tally: Tally,
+  limit: Limit,
+) {
+  expect_best_plan(Model { width, height, layout: layout_of(rules), tally }, limit)
+}
+
+test "a plan is the best when every screen meets the layout rules" (
+  height: Side,
+  rules: TinyLayout,
+  visits: [Visits; 18],
+) {
+  tally = List.filled_by(18, i => Visitor {
+    width: Side(i / 2 + 1),
+    is_dense: i % 2 == 1,
+    visits: visits[i],
+  })
+
+  for limit in 1..4 {
+    expect_best_plan(Model { width: 9, height, layout: layout_of(rules), tally }, u32(limit))
   }
 }
 
