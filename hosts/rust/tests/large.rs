@@ -1,5 +1,5 @@
 //! Plans with tallies as large as a busy site's, and larger.
-use stet_srcset::{plan, Density, Picture, Screen};
+use stet_srcset::{plan, Density, Fluid, Picture, Rule, Screen, Slot};
 
 /// Returns screens of many widths and densities, with a few popular ones. It always gives the same.
 fn tally(rows: usize) -> Vec<Screen> {
@@ -21,14 +21,51 @@ fn square(side: u32) -> Picture {
     Picture { width: side, height: side, layout: vec![] }
 }
 
-/// Returns a full-width square's least waste for each limit up to `most`, trying every pixel width.
-fn least_wastes(side: usize, screens: &[Screen], most: usize) -> Vec<i128> {
-    let area = |width: usize| (width * width) as i64;
+/// Has every kind of slot, ranges that overlap, screens that hide it, and some that no rule covers.
+fn card(width: u32, height: u32) -> Picture {
+    let rule = |min_screen, max_screen, slot| Rule { slot, min_screen, max_screen };
+    let halves = Fluid { percent: "87.5".parse().unwrap(), gaps: 25, columns: 2, max_width: None };
+    let thirds = Fluid { max_width: Some(2200), gaps: 64, columns: 3, ..Fluid::default() };
+    let layout = vec![
+        rule(0, Some(299), Slot::Fixed(0)),
+        rule(1000, Some(1099), Slot::Fixed(333)),
+        rule(600, Some(1400), Slot::Fluid(halves)),
+        rule(1200, None, Slot::Fluid(thirds)),
+    ];
+    Picture { width, height, layout }
+}
+
+/// Works out the width that a screen needs, without calling the library.
+fn needed_width(picture: &Picture, screen: &Screen) -> usize {
+    let in_range = |rule: &&Rule| {
+        (rule.min_screen..=rule.max_screen.unwrap_or(u32::MAX)).contains(&screen.width)
+    };
+    // The slot is `length / shares` CSS pixels wide.
+    let (length, shares) = match picture.layout.iter().find(in_range).map(|rule| &rule.slot) {
+        None => (screen.width as usize, 1),
+        Some(Slot::Fixed(width)) => (*width as usize, 1),
+        Some(Slot::Fluid(fluid)) => {
+            let share = screen.width as usize * fluid.percent.units() as usize;
+            let container = fluid.max_width.map_or(share, |most| share.min(most as usize * 10_000));
+            let content = container.saturating_sub(fluid.gaps as usize * 10_000);
+            (content, fluid.columns as usize * 10_000)
+        }
+    };
+    let shown = (length * screen.density.units() as usize).div_ceil(shares * 10_000);
+    shown.clamp(1, picture.width as usize)
+}
+
+/// Returns a picture's least waste for each limit up to `most`, trying every pixel width.
+fn least_wastes(picture: &Picture, screens: &[Screen], most: usize) -> Vec<i128> {
+    let side = picture.width as usize;
+    let height = |width: usize| (width as f64 * picture.height as f64 / side as f64).round() as i64;
+    let areas: Vec<i64> = (0..=side).map(|width| width as i64 * height(width).max(1)).collect();
+    let area = |width: usize| areas[width];
     let (mut visits_within, mut needed_pixels) = (vec![0; side + 1], 0);
     for screen in screens {
-        let shown = (screen.width as usize * screen.density.units() as usize).div_ceil(10_000);
-        visits_within[shown.min(side)] += screen.visits as i64;
-        needed_pixels += screen.visits as i64 * area(shown.min(side));
+        let needed = needed_width(picture, screen);
+        visits_within[needed] += screen.visits as i64;
+        needed_pixels += screen.visits as i64 * area(needed);
     }
     for width in 1..=side {
         visits_within[width] += visits_within[width - 1];
@@ -49,13 +86,35 @@ fn least_wastes(side: usize, screens: &[Screen], most: usize) -> Vec<i128> {
     wastes
 }
 
+#[track_caller]
+fn assert_as_good_as_trying_every_width(picture: &Picture) {
+    let screens = tally(5000);
+    for (limit, least) in least_wastes(picture, &screens, 12).into_iter().enumerate() {
+        let plan = plan(picture, &screens, limit as u32).unwrap();
+        assert_eq!((plan.versions.len(), plan.total_waste), (limit, least));
+
+        let files = || plan.versions.iter().chain([&plan.original]);
+        for (index, screen) in screens.iter().enumerate() {
+            let needed = needed_width(picture, screen);
+            let smallest = files().find(|file| file.width as usize >= needed).unwrap();
+            assert!(smallest.screens.binary_search(&index).is_ok(), "{screen:?}");
+        }
+    }
+}
+
 #[test]
 fn a_real_sized_plan_is_as_good_as_trying_every_width() {
-    let screens = tally(5000);
-    for (limit, least) in least_wastes(2000, &screens, 12).into_iter().enumerate() {
-        let plan = plan(&square(2000), &screens, limit as u32).unwrap();
-        assert_eq!((plan.versions.len(), plan.total_waste), (limit, least));
-    }
+    assert_as_good_as_trying_every_width(&square(2000));
+}
+
+#[test]
+fn a_plan_with_layout_rules_is_as_good_as_trying_every_width() {
+    assert_as_good_as_trying_every_width(&card(1800, 1013));
+}
+
+#[test]
+fn a_thin_strip_is_as_good_as_trying_every_width() {
+    assert_as_good_as_trying_every_width(&card(1500, 3));
 }
 
 #[test]
