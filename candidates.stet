@@ -36,6 +36,13 @@ pub spec fn never_shrink(candidates: [Candidate]) -> Bool {
   }
 }
 
+// Whether each candidate has more pixels and more visits than the one before it.
+pub spec fn always_grow(candidates: [Candidate]) -> Bool {
+  every i in 1..candidates.size {
+    candidates[i - 1].area < candidates[i].area and candidates[i - 1].visits < candidates[i].visits
+  }
+}
+
 // Whether the candidates say how many visits each width below the original's is wide enough for.
 pub spec fn sum_up(candidates: [Candidate], picture: Picture, screens: [Screen]) -> Bool {
   are_in_order(candidates, picture.width)
@@ -55,7 +62,7 @@ spec fn needs_within(needs: [Need], width: Int) -> Int {
 pub fn find_candidates(picture: Picture, screens: [Screen]) -> List<Candidate> {
   proved require all_visits(screens) <= Int.max_value()
 
-  claim sum_up(result, picture, screens)
+  claim sum_up(result, picture, screens) and always_grow(result)
   claim every candidate in result { candidate.visits <= all_visits(screens) }
 
   var needs =
@@ -70,6 +77,7 @@ pub fn find_candidates(picture: Picture, screens: [Screen]) -> List<Candidate> {
   var candidates: List<Candidate> = [Candidate { width: 0, area: 0, visits: 0 }]
   for at, need in needs {
     invariant are_in_order(candidates, picture.width) and never_shrink(candidates)
+    invariant always_grow(candidates)
     invariant every candidate in candidates { candidate.area == area(picture, candidate.width) }
     invariant candidates[candidates.size - 1].visits <= needs[..at].sum(each => each.visits)
     invariant every width in 0..Int(picture.width) {

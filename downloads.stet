@@ -1,15 +1,16 @@
 // The terms that the search's claims are stated in: what some widths make visitors download, going
 // only by the candidates. None of this is built.
 
-import ./candidates { Candidate, are_in_order, never_shrink }
+import ./candidates { Candidate, always_grow, are_in_order, never_shrink }
 import ./layout { Pixels }
 
 // Whether the candidates rise from nothing toward the original.
 pub spec fn lead_up_to(candidates: [Candidate], original: Candidate) -> Bool {
   are_in_order(candidates, original.width)
     and never_shrink(candidates)
+    and always_grow(candidates)
     and every candidate in candidates {
-      candidate.area <= original.area and candidate.visits <= original.visits
+      candidate.area < original.area and candidate.visits <= original.visits
     }
 }
 

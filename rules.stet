@@ -68,9 +68,10 @@ pub spec fn expected_waste(picture: Picture, screens: [Screen], widths: [Pixels]
   (waste(picture, screens, widths) + visits - 1) / visits
 }
 
-// A wider file never has fewer pixels.
+// A wider file always has more pixels.
 pub proof fn area_grows(picture: Picture, narrower: Int, wider: Int) {
   require 0 <= narrower <= wider
 
   claim 0 <= area(picture, narrower) <= area(picture, wider)
+  claim if narrower < wider { area(picture, narrower) < area(picture, wider) }
 }

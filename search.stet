@@ -2,7 +2,7 @@
 //
 // What visitors need is fixed, so the fewest pixels downloaded is also the fewest wasted.
 
-part proofs/rows, proofs/table
+part proofs/rows, proofs/table, proofs/ties
 
 import ./candidates { Candidate, are_in_order, never_shrink }
 import ./downloads { are_candidates, between, download_with, download_within, lead_up_to, reached }
@@ -40,6 +40,17 @@ pub fn best_widths(candidates: [Candidate], original: Candidate, limit: Size) ->
           reached(candidates, other),
         )
       }
+    }
+  }
+
+  claim every other: [Pixels] {
+    if other.size < result.size and rise_below(other, original.width) {
+      download_with(candidates, original, result) < download_with(candidates, original, other)
+    }
+  } by {
+    if other.size < result.size and rise_below(other, original.width) {
+      fewer_download_more(candidates, original, min(limit, candidates.size - 1), other)
+      if limit >= candidates.size - 1 { all_reach_least(candidates, original, result) }
     }
   }
 

@@ -48,6 +48,13 @@ export fn plan(picture: Picture, screens: [Screen], max_versions: u32) -> Plan {
     }
   }
 
+  // No version is needless, since any fewer widths waste more.
+  claim every other: [Pixels] {
+    if other.size < widths.size and rise_below(other, picture.width) {
+      result.total_waste < waste(picture, screens, other)
+    }
+  }
+
   original = Candidate {
     width: picture.width,
     area: picture.area_at(picture.width),
@@ -55,7 +62,7 @@ export fn plan(picture: Picture, screens: [Screen], max_versions: u32) -> Plan {
   }
 
   candidates = find_candidates(picture, screens)
-  prove every candidate in candidates { candidate.area <= original.area } by {
+  prove every candidate in candidates { candidate.area < original.area } by {
     rules.area_grows(picture, candidate.width, picture.width)
   }
 
@@ -63,6 +70,17 @@ export fn plan(picture: Picture, screens: [Screen], max_versions: u32) -> Plan {
   prove every other: [Pixels] {
     if other.size <= max_versions and rise_below(other, picture.width) {
       waste(picture, screens, chosen) <= waste(picture, screens, other)
+    }
+  } by {
+    download_gives_waste(picture, screens, candidates, original, chosen)
+    if rise_below(other, picture.width) {
+      download_gives_waste(picture, screens, candidates, original, other)
+    }
+  }
+
+  prove every other: [Pixels] {
+    if other.size < chosen.size and rise_below(other, picture.width) {
+      waste(picture, screens, chosen) < waste(picture, screens, other)
     }
   } by {
     download_gives_waste(picture, screens, candidates, original, chosen)
