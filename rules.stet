@@ -22,6 +22,13 @@ pub spec fn rise_below(widths: [Pixels], top: Int) -> Bool {
   }
 }
 
+// Whether `widths` has the narrower width at the first position where the two lists differ.
+pub spec fn is_narrower(widths: [Pixels], others: [Pixels]) -> Bool {
+  any at in 0..min(widths.size, others.size) {
+    widths[..at] == others[..at] and widths[at] < others[at]
+  }
+}
+
 // The smallest of the widths that's wide enough for a need, or `top` if none below it is.
 pub spec fn served(widths: [Pixels], top: Int, needed: Int) -> Int {
   claim result == top or (needed <= result < top and any width in widths { width == result })

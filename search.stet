@@ -7,7 +7,7 @@ part proofs/rows, proofs/table, proofs/ties
 import ./candidates { Candidate, are_in_order, never_shrink }
 import ./downloads { are_candidates, between, download_with, download_within, lead_up_to, reached }
 import ./layout { Pixels }
-import ./rules { rise_below }
+import ./rules { is_narrower, rise_below }
 
 // For each candidate, the fewest pixels that can be downloaded on the visits that it's too narrow
 // for. A table has a row for each number of wider versions that may be added, starting from none.
@@ -54,6 +54,25 @@ pub fn best_widths(candidates: [Candidate], original: Candidate, limit: Size) ->
     }
   }
 
+  claim every other: [Pixels] {
+    if other.size == result.size
+        and rise_below(other, original.width)
+        and is_narrower(other, result) {
+      download_with(candidates, original, result) < download_with(candidates, original, other)
+    }
+  } by {
+    if other.size == result.size
+        and rise_below(other, original.width)
+        and is_narrower(other, result) {
+      if limit >= candidates.size - 1 {
+        all_reach_least(candidates, original, result)
+        all_are_narrowest(candidates, original, result)
+      }
+
+      narrower_download_more(candidates, original, result.size, result, other)
+    }
+  }
+
   if limit >= candidates.size - 1 { return candidates[1..].map(each => Pixels(each.width)) }
 
   var table: List<Row> = [candidates.map(candidate => download_between(candidate, original))]
@@ -71,14 +90,16 @@ pub fn best_widths(candidates: [Candidate], original: Candidate, limit: Size) ->
 
   var widths = List<Pixels>(), at: Size = 0
   for left in reverse 0..limit {
-    invariant at < candidates.size and widths.size <= limit - left
+    invariant at < candidates.size and widths.size == limit - left
     invariant rise_below(widths, candidates[at].width + 1)
     invariant are_candidates(candidates, widths) and reached(candidates, widths) == at
     invariant download_within(candidates, widths) + least(candidates, original, left, at)
       == least(candidates, original, limit, 0)
+    invariant took_narrowest(candidates, original, limit, widths)
 
     best = best_choice(candidates, table[left], at, at, candidates.size - 1)
     proof best_is_least(candidates, original, left, table[left], at, best.download)
+    proof skipping_downloads_more(candidates, original, limit, widths)
     if best.next > at { widths.push(Pixels(candidates[best.next].width)) }
     at = best.next
   }
@@ -150,6 +171,7 @@ fn best_choice(candidates: [Candidate], row: [i128], at: Size, low: Size, high: 
 
   claim low <= result.next <= high and result.download == outcome(candidates, row, at, result.next)
   claim every next in low..high + 1 { result.download <= outcome(candidates, row, at, next) }
+  claim every next in low..result.next { result.download < outcome(candidates, row, at, next) }
 
   var best = Choice {
     next: low,

@@ -8,7 +8,8 @@ import ./downloads { are_candidates, between, download_with, download_within, re
 import ./layout { Pixels, Screen }
 import ./picture { Picture }
 import ./rules {
-  all_visits, area, audience, expected_waste, need, rise_below, served, visits_within, waste,
+  all_visits, area, audience, expected_waste, is_narrower, need, rise_below, served, visits_within,
+  waste,
 }
 import ./search { best_widths }
 
@@ -55,6 +56,15 @@ export fn plan(picture: Picture, screens: [Screen], max_versions: u32) -> Plan {
     }
   }
 
+  // In a tie, the narrowest widths win.
+  claim every other: [Pixels] {
+    if other.size == widths.size
+        and rise_below(other, picture.width)
+        and is_narrower(other, widths) {
+      result.total_waste < waste(picture, screens, other)
+    }
+  }
+
   original = Candidate {
     width: picture.width,
     area: picture.area_at(picture.width),
@@ -68,19 +78,9 @@ export fn plan(picture: Picture, screens: [Screen], max_versions: u32) -> Plan {
 
   chosen = best_widths(candidates, original, max_versions)
   prove every other: [Pixels] {
-    if other.size <= max_versions and rise_below(other, picture.width) {
-      waste(picture, screens, chosen) <= waste(picture, screens, other)
-    }
-  } by {
-    download_gives_waste(picture, screens, candidates, original, chosen)
     if rise_below(other, picture.width) {
-      download_gives_waste(picture, screens, candidates, original, other)
-    }
-  }
-
-  prove every other: [Pixels] {
-    if other.size < chosen.size and rise_below(other, picture.width) {
-      waste(picture, screens, chosen) < waste(picture, screens, other)
+      download_with(candidates, original, other) - download_with(candidates, original, chosen)
+        <= waste(picture, screens, other) - waste(picture, screens, chosen)
     }
   } by {
     download_gives_waste(picture, screens, candidates, original, chosen)

@@ -1,4 +1,4 @@
-// Why the search's widths are the fewest of those that download the least.
+// Why the search's widths are the fewest, and then the narrowest, of those that download the least.
 
 part of search
 
@@ -44,7 +44,24 @@ proof fn stop_helps(narrower: Candidate, middle: Candidate, wider: Candidate) {
   claim between(narrower, middle) + between(middle, wider) < between(narrower, wider)
 }
 
-// So widths that stop short of a limit download more than the table's least.
+// So no best way through the table leaves a version unused, whatever widths it starts with.
+proof fn skipping_downloads_more(
+  candidates: [Candidate],
+  original: Candidate,
+  limit: Int,
+  widths: [Pixels],
+) {
+  require lead_up_to(candidates, original), rise_below(widths, original.width)
+  require widths.size < limit < candidates.size
+
+  claim least(candidates, original, limit, 0)
+    < download_within(candidates, widths)
+      + least(candidates, original, limit - 1 - widths.size, reached(candidates, widths))
+
+  one_more_helps(candidates, original, limit - 1, 0, candidates.size - 1)
+  no_start_beats_least(candidates, original, limit - 1, widths)
+}
+
 proof fn fewer_download_more(
   candidates: [Candidate],
   original: Candidate,
@@ -56,8 +73,7 @@ proof fn fewer_download_more(
 
   claim least(candidates, original, limit, 0) < download_with(candidates, original, widths)
 
-  one_more_helps(candidates, original, limit - 1, 0, candidates.size - 1)
-  no_start_beats_least(candidates, original, limit - 1, widths)
+  skipping_downloads_more(candidates, original, limit, widths)
   spare_versions_cost_nothing(
     candidates,
     original,
@@ -101,4 +117,101 @@ proof fn all_reach_least(candidates: [Candidate], original: Candidate, all: [Pix
   claim download_with(candidates, original, all) <= least(candidates, original, all.size, 0)
 
   no_choice_beats_ideal(candidates, original, all.size, 0, all.size)
+}
+
+// Whether, in place of each of the widths, any narrower candidate would have led to a larger
+// download.
+spec fn took_narrowest(
+  candidates: [Candidate],
+  original: Candidate,
+  limit: Int,
+  widths: [Pixels],
+) -> Bool {
+  require candidates.size >= 1
+
+  if widths.size == 0 { return true }
+
+  earlier = widths[..widths.size - 1]
+  at = reached(candidates, earlier)
+  took_narrowest(candidates, original, limit, earlier)
+    and every next in at..reached(candidates, widths) {
+      least(candidates, original, limit, 0)
+        < download_within(candidates, earlier)
+          + between(candidates[at], candidates[next])
+          + least(candidates, original, limit - widths.size, next)
+    }
+}
+
+// With every candidate taken, the only narrower choice is to leave a version unused.
+proof fn all_are_narrowest(candidates: [Candidate], original: Candidate, start: [Pixels]) {
+  require lead_up_to(candidates, original)
+  require start.size < candidates.size,
+    every i in 0..start.size { start[i] == candidates[i + 1].width }
+  decreases start.size
+
+  claim took_narrowest(candidates, original, candidates.size - 1, start)
+
+  if start.size > 0 {
+    earlier = start[..start.size - 1]
+    all_are_narrowest(candidates, original, earlier)
+    skipping_downloads_more(candidates, original, candidates.size - 1, earlier)
+    prove reached(candidates, earlier) == earlier.size
+    prove reached(candidates, start) == start.size
+  }
+}
+
+// Widths can't do better than the table does after their first `count`.
+proof fn no_rest_beats_least(
+  candidates: [Candidate],
+  original: Candidate,
+  limit: Int,
+  widths: [Pixels],
+  count: Int,
+) {
+  require are_in_order(candidates, original.width), rise_below(widths, original.width)
+  require 0 <= count <= widths.size <= limit
+  decreases widths.size - count
+
+  spec start = widths[..count]
+  claim download_within(candidates, start)
+      + least(candidates, original, limit - count, reached(candidates, start))
+    <= download_with(candidates, original, widths)
+
+  at = reached(candidates, start)
+  if count == widths.size {
+    spare_versions_cost_nothing(candidates, original, limit - count, at)
+  } else {
+    next = reached(candidates, widths[..count + 1])
+    no_rest_beats_least(candidates, original, limit, widths, count + 1)
+    no_step_beats_least(candidates, original, limit - count, at, next, candidates.size - 1)
+  }
+}
+
+// Other widths that first differ by being narrower make a choice there that the search turned down.
+proof fn narrower_download_more(
+  candidates: [Candidate],
+  original: Candidate,
+  limit: Int,
+  widths: [Pixels],
+  other: [Pixels],
+) {
+  require are_in_order(candidates, original.width), are_candidates(candidates, widths)
+  require took_narrowest(candidates, original, limit, widths), is_narrower(other, widths)
+  require rise_below(other, original.width), other.size <= limit
+  decreases widths.size
+
+  claim least(candidates, original, limit, 0) < download_with(candidates, original, other)
+
+  earlier = widths[..widths.size - 1]
+  if is_narrower(other, earlier) {
+    narrower_download_more(candidates, original, limit, earlier, other)
+  } else {
+    prove widths.size <= other.size
+      and other[..earlier.size] == earlier
+      and other[earlier.size] < widths[earlier.size]
+    prove reached(candidates, earlier)
+      <= reached(candidates, other[..widths.size])
+      < reached(candidates, widths)
+    no_rest_beats_least(candidates, original, limit, other, widths.size)
+  }
 }
