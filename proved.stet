@@ -1,6 +1,9 @@
 // What follows from the claims on `plan` and `shown_width`.
 
-import ./layout { Rule, Screen, shown_width }
+part proofs/tallies
+
+import ./delivery { Plan }
+import ./layout { Pixels, Rule, Screen, shown_width }
 import ./picture { Picture }
 import ./rules
 import ./srcset { plan }
@@ -63,6 +66,77 @@ pub proof fn nobody_gets_too_narrow_or_too_wide_a_file(
       }
     }
   }
+}
+
+// Whether two plans differ at most in which rows of the tally they list.
+spec fn are_alike(one: Plan, other: Plan) -> Bool {
+  one.widths() == other.widths()
+    and one.total_waste == other.total_waste
+    and one.expected_waste == other.expected_waste
+}
+
+pub proof fn the_order_of_the_tally_is_ignored(
+  picture: Picture,
+  screens: [Screen],
+  shuffled: [Screen],
+  limit: u32,
+) {
+  require is_permutation(screens, shuffled), rules.all_visits(screens) <= Int.max_value()
+
+  claim if plan(picture, screens, limit) returns before
+      and plan(picture, shuffled, limit) returns after {
+    are_alike(before, after)
+  }
+
+  same_waste_gives_same_plan(picture, screens, shuffled, limit)
+}
+
+// The two parts of the row at `at` may be anywhere in the new tally.
+pub proof fn repeated_rows_add_up(
+  picture: Picture,
+  screens: [Screen],
+  at: Size,
+  first: Screen,
+  second: Screen,
+  split: [Screen],
+  limit: u32,
+) {
+  require at < screens.size, rules.all_visits(screens) <= Int.max_value()
+  require first.width == second.width == screens[at].width,
+    first.density == second.density == screens[at].density,
+    first.visits + second.visits == screens[at].visits
+  require is_permutation(split, screens.without(at) + [first, second])
+
+  claim if plan(picture, screens, limit) returns before
+      and plan(picture, split, limit) returns after {
+    are_alike(before, after)
+  }
+
+  prove every widths: [Pixels] {
+    rules.waste(picture, screens, widths) == rules.waste(picture, split, widths)
+  } by {
+    splitting_keeps_the_waste(picture, screens, at, first, second, widths)
+  }
+
+  same_waste_gives_same_plan(picture, screens, split, limit)
+}
+
+pub proof fn a_row_with_no_visits_is_ignored(
+  picture: Picture,
+  screens: [Screen],
+  at: Size,
+  others: [Screen],
+  limit: u32,
+) {
+  require at < screens.size, rules.all_visits(screens) <= Int.max_value()
+  require screens[at].visits == 0, others == screens.without(at)
+
+  claim if plan(picture, screens, limit) returns before
+      and plan(picture, others, limit) returns after {
+    are_alike(before, after)
+  }
+
+  same_waste_gives_same_plan(picture, screens, others, limit)
 }
 
 // This and the next are worded without the terms that `shown_width`'s claims use.

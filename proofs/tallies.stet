@@ -1,0 +1,58 @@
+// Why a plan depends on a tally only through what each set of widths would waste on it.
+
+part of proved
+
+proof fn one_is_narrower(widths: [Pixels], others: [Pixels]) {
+  require widths.size == others.size
+  decreases widths.size
+
+  claim widths == others or rules.is_narrower(widths, others) or rules.is_narrower(others, widths)
+
+  if widths.size > 0 {
+    one_is_narrower(widths[..widths.size - 1], others[..widths.size - 1])
+  }
+}
+
+// The least waste, the fewest versions and the tie-break together leave just one answer.
+proof fn same_waste_gives_same_plan(
+  picture: Picture,
+  screens: [Screen],
+  others: [Screen],
+  limit: u32,
+) {
+  require rules.all_visits(screens) == rules.all_visits(others) <= Int.max_value()
+  require every widths: [Pixels] {
+    rules.waste(picture, screens, widths) == rules.waste(picture, others, widths)
+  }
+
+  claim if plan(picture, screens, limit) returns one
+      and plan(picture, others, limit) returns other {
+    are_alike(one, other)
+  }
+
+  if plan(picture, screens, limit) returns one and plan(picture, others, limit) returns other {
+    prove one.total_waste == other.total_waste
+    prove one.widths().size == other.widths().size
+    one_is_narrower(one.widths(), other.widths())
+  }
+}
+
+proof fn splitting_keeps_the_waste(
+  picture: Picture,
+  screens: [Screen],
+  at: Int,
+  first: Screen,
+  second: Screen,
+  widths: [Pixels],
+) {
+  require 0 <= at < screens.size
+  require first.width == second.width == screens[at].width,
+    first.density == second.density == screens[at].density,
+    first.visits + second.visits == screens[at].visits
+
+  claim rules.waste(picture, screens.without(at) + [first, second], widths)
+    == rules.waste(picture, screens, widths)
+
+  prove rules.need(picture, first) == rules.need(picture, screens[at])
+  prove rules.need(picture, second) == rules.need(picture, screens[at])
+}
