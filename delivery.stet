@@ -43,7 +43,7 @@ pub fn deliver(picture: Picture, screens: [Screen], widths: [Pixels]) -> Plan {
   }
 
   claim result.original.screens == audience(picture, screens, widths, result.original.width)
-  claim result.total_waste == waste(picture, screens, widths)
+  claim result.total_waste == waste(picture, screens, widths) and result.total_waste >= 0
   claim result.expected_waste == rules.expected_waste(picture, screens, widths)
 
   var versions = widths.map(width => version_of(picture, width))

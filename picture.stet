@@ -15,6 +15,9 @@ pub fn Picture.height_at(self, width: Pixels) -> Pixels {
   claim 2 * (Int(result) * @width - Int(width) * @height).abs() <= @width
     or (result == 1 and Int(width) * @height < @width)
 
+  // A height that falls on a half is rounded up.
+  claim 2 * Int(width) * @height < (2 * Int(result) + 1) * @width
+
   Pixels(max((Int(width) * @height + @width / 2) / @width, 1))
 }
 

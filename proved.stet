@@ -68,6 +68,16 @@ pub proof fn nobody_gets_too_narrow_or_too_wide_a_file(
   }
 }
 
+pub proof fn no_visits_need_no_versions(picture: Picture, screens: [Screen], limit: u32) {
+  require every screen in screens { screen.visits == 0 }
+
+  claim if plan(picture, screens, limit) returns made {
+    made.versions.size == 0 and made.total_waste == 0 and made.expected_waste == 0
+  }
+
+  prove rules.waste(picture, screens, []) == 0
+}
+
 // Whether two plans differ at most in which rows of the tally they list.
 spec fn are_alike(one: Plan, other: Plan) -> Bool {
   one.widths() == other.widths()

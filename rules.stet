@@ -71,6 +71,11 @@ pub spec fn visits_within(picture: Picture, screens: [Screen], width: Int) -> In
 
 // The waste of an average visit, rounded up.
 pub spec fn expected_waste(picture: Picture, screens: [Screen], widths: [Pixels]) -> Int {
+  spec total = waste(picture, screens, widths)
+  claim if all_visits(screens) > 0 and total >= 0 {
+    (result - 1) * all_visits(screens) < total <= result * all_visits(screens)
+  }
+
   visits = max(all_visits(screens), 1)
   (waste(picture, screens, widths) + visits - 1) / visits
 }

@@ -39,7 +39,7 @@ export fn plan(picture: Picture, screens: [Screen], max_versions: u32) -> Plan {
   claim result.original.screens == audience(picture, screens, widths, picture.width)
 
   // The waste that's reported is that of these versions.
-  claim result.total_waste == waste(picture, screens, widths)
+  claim result.total_waste == waste(picture, screens, widths) and result.total_waste >= 0
   claim result.expected_waste == expected_waste(picture, screens, widths)
 
   // No other widths within the limit waste less.
