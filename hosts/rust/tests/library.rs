@@ -70,3 +70,55 @@ fn an_impossible_picture_or_tally_is_refused() {
     assert_refused(plan(&sized(100, 100), &[half, half], 1), "the visits have to add up");
     assert!(plan(&sized(100, 100), &[half, screen(20, "1", (1 << 62) - 1)], 1).is_ok());
 }
+
+// The proofs cover what's accepted, so they wouldn't notice a range that got narrower.
+#[test]
+fn the_ends_of_each_range_are_accepted() {
+    let widest = i32::MAX as u32;
+    assert_eq!(shown_width(&[], &screen(1, "0.0001", 0)).unwrap(), 1);
+    assert_eq!(shown_width(&[], &screen(widest, "1000", u64::MAX)).unwrap(), 2_147_483_647_000);
+
+    let width = |rule| shown_width(&[rule], &screen(400, "1", 1)).unwrap();
+    let percent = |text: &str| fluid(Fluid { percent: text.parse().unwrap(), ..Fluid::default() });
+    assert_eq!(width(percent("0")), 0);
+    assert_eq!(width(percent("10000")), 40_000);
+    assert_eq!(width(fluid(Fluid { columns: u32::MAX, ..Fluid::default() })), 1);
+    assert_eq!(width(Rule { slot: Slot::Fixed(7), min_screen: 400, max_screen: Some(400) }), 7);
+
+    for side in [1, widest] {
+        let plan = plan(&Picture { width: side, height: side, layout: vec![] }, &[], 1).unwrap();
+        assert_eq!((plan.original.width, plan.original.height), (side, side));
+    }
+}
+
+// The proofs also take it that every row and rule that comes from Rust was checked.
+#[test]
+fn a_bad_row_or_rule_is_refused_even_if_it_would_not_be_used() {
+    let laid_out = |layout| Picture { width: 100, height: 100, layout };
+    let good = screen(390, "1", 1);
+    for bad in [screen(0, "1", 0), screen(1 << 31, "1", 0)] {
+        assert_refused(plan(&laid_out(vec![]), &[good, good, bad], 1), "width");
+    }
+
+    let no_columns = fluid(Fluid { columns: 0, ..Fluid::default() });
+    let layout = vec![fluid(Fluid::default()), no_columns];
+    assert_refused(plan(&laid_out(layout), &[good], 1), "at least one column");
+}
+
+#[test]
+fn visits_that_would_wrap_around_to_few_are_refused() {
+    let picture = Picture { width: 100, height: 100, layout: vec![] };
+    let screens = [screen(10, "1", u64::MAX), screen(20, "1", 2)];
+    assert_refused(plan(&picture, &screens, 1), "the visits have to add up");
+}
+
+#[test]
+fn the_largest_waste_reaches_rust_whole() {
+    let side = i32::MAX as u32;
+    let picture = Picture { width: side, height: side, layout: vec![] };
+    let plan = plan(&picture, &[screen(1, "1", i64::MAX as u64)], 0).unwrap();
+
+    let each = i64::from(side).pow(2) - 1;
+    assert_eq!(plan.expected_waste, each);
+    assert_eq!(plan.total_waste, i128::from(each) * i128::from(i64::MAX));
+}
