@@ -77,7 +77,6 @@ pub fn find_candidates(picture: Picture, screens: [Screen]) -> List<Candidate> {
   var candidates: List<Candidate> = [Candidate { width: 0, area: 0, visits: 0 }]
   for at, need in needs {
     invariant are_in_order(candidates, picture.width) and never_shrink(candidates)
-    invariant always_grow(candidates)
     invariant every candidate in candidates { candidate.area == area(picture, candidate.width) }
     invariant candidates[candidates.size - 1].visits <= needs[..at].sum(each => each.visits)
     invariant every width in 0..Int(picture.width) {

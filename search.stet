@@ -64,10 +64,7 @@ pub fn best_widths(candidates: [Candidate], original: Candidate, limit: Size) ->
     if other.size == result.size
         and rise_below(other, original.width)
         and is_narrower(other, result) {
-      if limit >= candidates.size - 1 {
-        all_reach_least(candidates, original, result)
-        all_are_narrowest(candidates, original, result)
-      }
+      if limit >= candidates.size - 1 { all_are_narrowest(candidates, original, result) }
 
       narrower_download_more(candidates, original, result.size, result, other)
     }

@@ -84,6 +84,7 @@ proof fn best_splits(
     prove every next in at..best {
       outcome(candidates, row, at, best) <= outcome(candidates, row, at, next)
     } by {
+      // Here the middle entry is the earlier of the two.
       wider_gains(candidates, row, middle, at, next, best)
     }
   }

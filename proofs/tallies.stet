@@ -31,8 +31,8 @@ proof fn same_waste_gives_same_plan(
   }
 
   if plan(picture, screens, limit) returns one and plan(picture, others, limit) returns other {
-    prove one.total_waste == other.total_waste
-    prove one.widths().size == other.widths().size
+    // Each plan's widths are a choice that the other plan had too.
+    prove one.total_waste == other.total_waste and one.widths().size == other.widths().size
     one_is_narrower(one.widths(), other.widths())
   }
 }

@@ -155,7 +155,6 @@ proof fn all_are_narrowest(candidates: [Candidate], original: Candidate, start: 
     earlier = start[..start.size - 1]
     all_are_narrowest(candidates, original, earlier)
     skipping_downloads_more(candidates, original, candidates.size - 1, earlier)
-    prove reached(candidates, earlier) == earlier.size
     prove reached(candidates, start) == start.size
   }
 }
@@ -206,12 +205,9 @@ proof fn narrower_download_more(
   if is_narrower(other, earlier) {
     narrower_download_more(candidates, original, limit, earlier, other)
   } else {
-    prove widths.size <= other.size
-      and other[..earlier.size] == earlier
-      and other[earlier.size] < widths[earlier.size]
-    prove reached(candidates, earlier)
-      <= reached(candidates, other[..widths.size])
-      < reached(candidates, widths)
+    // They first differ at the last of `widths`, where `other` reaches an earlier candidate.
+    prove other[..earlier.size] == earlier
+      and reached(candidates, other[..widths.size]) < reached(candidates, widths)
     no_rest_beats_least(candidates, original, limit, other, widths.size)
   }
 }

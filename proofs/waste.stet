@@ -81,7 +81,6 @@ proof fn trimming_saves(
     narrower = candidates[reached(candidates, earlier)]
     trimmed = candidates[reached(candidates, widths)]
     rules.area_grows(picture, trimmed.width, widest(widths))
-    prove narrower.visits <= trimmed.visits
     prove between(narrower, trimmed)
       <= (trimmed.visits - narrower.visits) * area(picture, widest(widths))
   }
