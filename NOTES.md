@@ -24,8 +24,8 @@
   may still download it. So a plan may have a version that's 1 pixel wide.
 - A version is only generated if it lowers the waste, so there may be fewer than the limit. A limit
   of 0 is allowed, and gives every screen the original.
-- If several plans waste the same, the one whose narrowest version is narrowest wins, and so on up.
-  The order of the tally doesn't matter.
+- If several plans waste the same, the one with the fewest versions wins, and then the one whose
+  narrowest version is narrowest, and so on up. The order of the tally doesn't matter.
 - A row with no visits gets a file, but doesn't affect the choice. Repeated rows add up. A tally with
   no visits at all gives no versions and no waste.
 - A height that falls on a half is rounded up.

@@ -61,21 +61,41 @@ million. The search keeps 16 bytes for each different needed width and each vers
 it only takes much memory if you allow thousands of versions (1 GB for 7,700 of them).
 
 ## What's proved
-For every input that `plan` accepts:
+For every layout and screen that `shown_width` accepts:
+- The first rule whose range has the screen's width decides, and if none does, the picture fills the
+  screen. The result is the fewest device pixels that fill that slot, with no other rounding.
+- A denser screen of the same width never needs fewer pixels. If no slot is above 100% or fixed
+  wider than the screen, the picture never needs more than the whole screen does.
+- It doesn't panic.
+
+For every input that `plan` accepts, where a screen needs that width, but at least 1 pixel and at
+most the original's:
 - It keeps to the limit. Each version is narrower than the original and no taller, and has its shape
-  to the nearest pixel, with a height of at least 1.
+  to the nearest pixel, with a half rounded up and a height of at least 1.
 - Every listed screen gets the smallest version that's wide enough, or the original if none is.
 - The reported waste is that of the returned versions, and no other set of widths below the
-  original's and within the limit wastes less.
+  original's and within the limit wastes less. The expected waste is its average, rounded up.
+- No version is needless: any set of fewer widths wastes more. Of the sets of the same size that
+  waste the same, it returns the one whose narrowest version is narrowest, and so on up.
+- Reordering the tally, splitting a row's visits between two rows, or adding a row with no visits
+  changes neither the widths nor the waste. A tally with no visits gives no versions and no waste.
 - Allowing more versions never increases the total or the expected waste.
 - It ends, and no sum overflows and no index is out of range. It could still run out of memory or
   stack, though its one recursion halves its range each time.
 
+The claims state the layout formula and the meaning of waste in their own terms, in slots.stet and
+rules.stet. Nothing checks those against a real browser.
+
+## What's checked at run time
+The ranges in NOTES.md are checked on every call, and the proofs start from input that has passed.
+
 ## What's only tested
-The proofs take each screen's width from `shown_width`, so working that out from the layout rules is
-only tested. So are the tie-breaks, that no version is generated needlessly, the refusal of bad
-input, and the Rust caller. Plans are also compared with slow searches of every width, in Stet and in
-Rust.
+- That bad input is refused with the right message, and that the ends of each range are accepted.
+- That values pass unchanged between Rust and Stet, and the sample site builder.
+- That a million rows can be planned. The times and the memory above were measured by hand.
+
+As a second opinion on the claims, widths are compared with a model in exact fractions, and plans
+with slow searches of every width, in Stet and in Rust, with and without layout rules.
 
 ## Where things are
 | File | What it has |
@@ -84,5 +104,7 @@ Rust.
 | layout.stet, picture.stet | How wide a picture appears, and its size when it's scaled |
 | candidates.stet, search.stet | The widths worth generating, and the best choice of them |
 | delivery.stet | Each screen's file, and the waste |
-| rules.stet, downloads.stet, proved.stet, proofs/ | The claims' terms, and the proofs |
+| slots.stet, rules.stet, downloads.stet | The claims' terms |
+| proved.stet, proofs/ | What follows from the claims, and the proofs |
+| tests/ | The slow models, and tests of tallies at real sizes |
 | hosts/rust, test/hosts.sh | The Rust caller, and the script that runs its tests |
