@@ -66,6 +66,7 @@ For every layout and screen that `shown_width` accepts:
   screen. The result is the fewest device pixels that fill that slot, with no other rounding.
 - A denser screen of the same width never needs fewer pixels. If no slot is above 100% or fixed
   wider than the screen, the picture never needs more than the whole screen does.
+- At a density of 1, a picture that fills the screen needs exactly the screen's width.
 - It doesn't panic.
 
 For every input that `plan` accepts, where a screen needs that width, but at least 1 pixel and at

@@ -3,7 +3,7 @@
 part proofs/tallies
 
 import ./delivery { Plan }
-import ./layout { Pixels, Rule, Screen, shown_width }
+import ./layout { Fluid, Pixels, Rule, Screen, shown_width }
 import ./picture { Picture }
 import ./rules
 import ./srcset { plan }
@@ -149,7 +149,7 @@ pub proof fn a_row_with_no_visits_is_ignored(
   same_waste_gives_same_plan(picture, screens, others, limit)
 }
 
-// This and the next are worded without the terms that `shown_width`'s claims use.
+// The rest are worded without the terms that `shown_width`'s claims use.
 pub proof fn a_denser_screen_never_needs_fewer_pixels(
   layout: [Rule],
   plain: Screen,
@@ -172,4 +172,12 @@ pub proof fn a_picture_that_fits_the_page_never_needs_more_than_the_screen(
   }
 
   claim shown_width(layout, screen) <= shown_width([], screen)
+}
+
+// `shown_width`'s claims count a density and a percent in units. This pins what a unit is worth.
+pub proof fn a_full_width_picture_is_as_wide_as_a_plain_screen(screen: Screen) {
+  require screen.density == 1
+
+  claim shown_width([], screen) == screen.width
+  claim shown_width([Rule { slot: :fluid(Fluid { percent: 100 }) }], screen) == screen.width
 }
