@@ -97,7 +97,7 @@ pub fn best_widths(candidates: [Candidate], original: Candidate, limit: Size) ->
     best = best_choice(candidates, table[left], at, at, candidates.size - 1)
     proof best_is_least(candidates, original, left, table[left], at, best.download)
     proof skipping_downloads_more(candidates, original, limit, widths)
-    if best.next > at { widths.push(Pixels(candidates[best.next].width)) }
+    widths.push(Pixels(candidates[best.next].width))
     at = best.next
   }
 
