@@ -19,3 +19,13 @@ fn assert_fits(needs: u32, limit: u32) {
 fn a_limit_of_999_takes_little_memory() {
     assert_fits(4000, 999);
 }
+
+#[test]
+fn a_limit_of_any_size_takes_little_memory() {
+    for needs in [1, 300, 1500, 3000] {
+        let powers_of_three = (0..8).map(|power| 3u32.pow(power));
+        for limit in powers_of_three.chain([0, needs / 2, needs - 1, needs, u32::MAX]) {
+            assert_fits(needs, limit);
+        }
+    }
+}
