@@ -56,9 +56,10 @@ hosts/rust is a small site builder that reads its tally from a file:
 - **Bad input,** such as a width or a density of 0, is an `InvalidArgument` error that names the
   broken rule. NOTES.md has the ranges.
 
-A picture takes about a millisecond with a tally of 5,000 rows, and a tenth of a second with a
-million. The search keeps 16 bytes for each different needed width and each version allowed, so
-it only takes much memory if you allow thousands of versions (1 GB for 7,700 of them).
+With a handful of versions, a picture takes about 2 ms for a tally of 5,000 rows, and a tenth of a
+second for a million. The search's time grows with the number of different needed widths times the
+limit, and its memory with that number times the limit's square root. Choosing 7,700 of 8,000
+widths takes 5 seconds and 25 MB.
 
 ## What's proved
 For every layout and screen that `shown_width` accepts:
@@ -93,7 +94,8 @@ The ranges in NOTES.md are checked on every call, and the proofs start from inpu
 ## What's only tested
 - That bad input is refused with the right message, and that the ends of each range are accepted.
 - That values pass unchanged between Rust and Stet, and the sample site builder.
-- That a million rows can be planned. The times and the memory above were measured by hand.
+- That a million rows can be planned, and that limits of every size stay within 16 MB on 3,000
+  different widths. The times and the memory above were measured by hand.
 
 As a second opinion on the claims, widths are compared with a model in exact fractions, and plans
 with slow searches of every width, in Stet and in Rust, with and without layout rules.

@@ -13,6 +13,9 @@ import ./rules { is_narrower, rise_below }
 // for. A table has a row for each number of wider versions that may be added, starting from none.
 type Row = List<i128>
 
+// The row of the table that allows `spare` more versions.
+data KeptRow { spare: Size, row: Row }
+
 // The best candidate to choose after some other, and what's then downloaded.
 data Choice { next: Size, download: i128 }
 
@@ -72,19 +75,8 @@ pub fn best_widths(candidates: [Candidate], original: Candidate, limit: Size) ->
 
   if limit >= candidates.size - 1 { return candidates[1..].map(each => Pixels(each.width)) }
 
-  var table: List<Row> = [candidates.map(candidate => download_between(candidate, original))]
-  while table.size < limit {
-    invariant table.size >= 1
-      and every spare, row in table { is_row(candidates, original, spare, row) and has_room(row) }
-
-    row = next_row(candidates, table[table.size - 1])
-    prove every at in 0..row.size { row[at] == least(candidates, original, table.size, at) } by {
-      best_is_least(candidates, original, table.size - 1, table[table.size - 1], at, row[at])
-    }
-
-    table.push(row)
-  }
-
+  spacing = limit.isqrt()
+  var kept = List<KeptRow>()
   var widths = List<Pixels>(), at: Size = 0
   for left in reverse 0..limit {
     invariant at < candidates.size and widths.size == limit - left
@@ -93,9 +85,11 @@ pub fn best_widths(candidates: [Candidate], original: Candidate, limit: Size) ->
     invariant download_within(candidates, widths) + least(candidates, original, left, at)
       == least(candidates, original, limit, 0)
     invariant took_narrowest(candidates, original, limit, widths)
+    invariant are_rows(candidates, original, kept, left)
 
-    best = best_choice(candidates, table[left], at, at, candidates.size - 1)
-    proof best_is_least(candidates, original, left, table[left], at, best.download)
+    row = row_for(candidates, original, left, edit kept, spacing)
+    best = best_choice(candidates, row, at, at, candidates.size - 1)
+    proof best_is_least(candidates, original, left, row, at, best.download)
     proof skipping_downloads_more(candidates, original, limit, widths)
     widths.push(Pixels(candidates[best.next].width))
     at = best.next
@@ -107,6 +101,48 @@ pub fn best_widths(candidates: [Candidate], original: Candidate, limit: Size) ->
 // Returns what's downloaded of `wider` when `narrower` is the file just below it.
 fn download_between(narrower: Candidate, wider: Candidate) -> i128 {
   i128(wider.visits - narrower.visits) * wider.area
+}
+
+// Returns the row that allows `spare` more versions, working up from the nearest one that's kept.
+//
+// Rows are made from first to last but read from last to first, and a whole table can take
+// gigabytes. So only one row in every `spacing` is kept, along with those just before this one. The
+// others are made a second time when their turn comes.
+fn row_for(
+  candidates: [Candidate],
+  original: Candidate,
+  spare: Size,
+  edit kept: List<KeptRow>,
+  spacing: Size,
+) -> Row {
+  proved require lead_up_to(candidates, original)
+    and are_rows(candidates, original, kept, spare + 1)
+  proved require spacing >= 1
+
+  claim is_row(candidates, original, spare, result) and has_room(result)
+  claim are_rows(candidates, original, kept, spare)
+
+  var nearest = kept.pop() else KeptRow {
+    spare: 0,
+    row: candidates.map(candidate => download_between(candidate, original)),
+  }
+
+  while nearest.spare < spare {
+    invariant nearest.spare <= spare and are_rows(candidates, original, kept, nearest.spare)
+    invariant is_row(candidates, original, nearest.spare, nearest.row) and has_room(nearest.row)
+
+    next = KeptRow { spare: nearest.spare + 1, row: next_row(candidates, nearest.row) }
+    prove every at in 0..next.row.size {
+      next.row[at] == least(candidates, original, next.spare, at)
+    } by {
+      best_is_least(candidates, original, nearest.spare, nearest.row, at, next.row[at])
+    }
+
+    if nearest.spare % spacing == 0 or spare - nearest.spare < spacing { kept.push(nearest) }
+    nearest = next
+  }
+
+  nearest.row
 }
 
 // Returns the row that allows one more version than `row` does.

@@ -36,6 +36,16 @@ spec fn is_row(candidates: [Candidate], original: Candidate, spare: Int, row: [i
     and every at in 0..row.size { row[at] == least(candidates, original, spare, at) }
 }
 
+// Whether these are rows of the table, in order, and all before the one that allows `end` more.
+spec fn are_rows(candidates: [Candidate], original: Candidate, kept: [KeptRow], end: Int) -> Bool {
+  every j, each in kept {
+    is_row(candidates, original, each.spare, each.row)
+      and has_room(each.row)
+      and each.spare < end
+      and every i in 0..j { kept[i].spare < each.spare }
+  }
+}
+
 proof fn no_step_beats_least(
   candidates: [Candidate],
   original: Candidate,

@@ -87,9 +87,9 @@ fn least_wastes(picture: &Picture, screens: &[Screen], most: usize) -> Vec<i128>
 }
 
 #[track_caller]
-fn assert_as_good_as_trying_every_width(picture: &Picture) {
+fn assert_as_good_as_trying_every_width(picture: &Picture, most: usize) {
     let screens = tally(5000);
-    for (limit, least) in least_wastes(picture, &screens, 12).into_iter().enumerate() {
+    for (limit, least) in least_wastes(picture, &screens, most).into_iter().enumerate() {
         let plan = plan(picture, &screens, limit as u32).unwrap();
         assert_eq!((plan.versions.len(), plan.total_waste), (limit, least));
 
@@ -104,17 +104,23 @@ fn assert_as_good_as_trying_every_width(picture: &Picture) {
 
 #[test]
 fn a_real_sized_plan_is_as_good_as_trying_every_width() {
-    assert_as_good_as_trying_every_width(&square(2000));
+    assert_as_good_as_trying_every_width(&square(2000), 12);
 }
 
 #[test]
 fn a_plan_with_layout_rules_is_as_good_as_trying_every_width() {
-    assert_as_good_as_trying_every_width(&card(1800, 1013));
+    assert_as_good_as_trying_every_width(&card(1800, 1013), 12);
 }
 
 #[test]
 fn a_thin_strip_is_as_good_as_trying_every_width() {
-    assert_as_good_as_trying_every_width(&card(1500, 3));
+    assert_as_good_as_trying_every_width(&card(1500, 3), 12);
+}
+
+// With a large limit, the search drops most of its rows and makes them again.
+#[test]
+fn a_generous_limit_is_as_good_as_trying_every_width() {
+    assert_as_good_as_trying_every_width(&card(600, 400), 150);
 }
 
 #[test]
