@@ -1,8 +1,14 @@
 //! Runs the sample site builder.
-use std::{fs, process::Command, process::Output};
+use std::os::{fd::OwnedFd, unix::ffi::OsStrExt, unix::net::UnixStream};
+use std::process::{Command, Output};
+use std::{ffi::OsStr, fs, net::Shutdown, path::Path};
+
+fn command() -> Command {
+    Command::new(env!("CARGO_BIN_EXE_site_builder"))
+}
 
 fn site_builder(args: &[&str]) -> Output {
-    Command::new(env!("CARGO_BIN_EXE_site_builder")).args(args).output().unwrap()
+    command().args(args).output().unwrap()
 }
 
 #[test]
@@ -20,4 +26,31 @@ fn it_names_a_bad_line_of_the_tally() {
     let output = site_builder(&[&path, "3"]);
     assert_eq!(output.status.code(), Some(1));
     assert!(String::from_utf8(output.stderr).unwrap().ends_with("line 4: expected three fields\n"));
+}
+
+#[test]
+fn it_reads_a_tally_whose_name_is_not_utf8() {
+    let path = Path::new(env!("CARGO_TARGET_TMPDIR")).join(OsStr::from_bytes(b"caf\xe9.csv"));
+    fs::copy("screens.csv", &path).unwrap();
+
+    let output = command().arg(path).arg("3").output().unwrap();
+    assert_eq!(String::from_utf8(output.stdout).unwrap(), include_str!("sample_plan.txt"));
+}
+
+#[test]
+fn it_refuses_a_limit_that_is_not_utf8() {
+    let output = command().arg("screens.csv").arg(OsStr::from_bytes(b"\xff")).output().unwrap();
+    assert_eq!(output.status.code(), Some(1));
+    assert!(output.stderr.starts_with(b"MAX_VERSIONS: "));
+}
+
+#[test]
+fn it_exits_with_1_if_even_the_error_cannot_be_written() {
+    let closed = || {
+        let (socket, _peer) = UnixStream::pair().unwrap();
+        socket.shutdown(Shutdown::Write).unwrap();
+        OwnedFd::from(socket)
+    };
+    let status = command().args(["screens.csv", "3"]).stdout(closed()).stderr(closed()).status();
+    assert_eq!(status.unwrap().code(), Some(1));
 }
