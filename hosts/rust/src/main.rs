@@ -1,25 +1,28 @@
 //! A small site builder, which prints the files to generate for each picture of a sample site.
 use std::io::{self, Write};
-use std::{env, error::Error, fs, process::ExitCode};
+use std::{env, error::Error, fs, path::Path, process::ExitCode};
 use stet_srcset::{plan, Fluid, Picture, Plan, Rule, Screen, Slot, Version};
 
 fn main() -> ExitCode {
     match run() {
         Ok(()) => ExitCode::SUCCESS,
         Err(error) => {
-            eprintln!("{error}");
+            // If this can't be written either, the exit code still tells.
+            let _ = writeln!(io::stderr(), "{error}");
             ExitCode::FAILURE
         }
     }
 }
 
 fn run() -> Result<(), Box<dyn Error>> {
-    let args: Vec<String> = env::args().skip(1).collect();
+    let args: Vec<_> = env::args_os().skip(1).collect();
     let [path, limit] = &args[..] else {
         return Err("usage: site_builder SCREENS.csv MAX_VERSIONS".into());
     };
-    let limit = limit.parse().map_err(|error| format!("MAX_VERSIONS: {error}"))?;
-    let screens = read_tally(path).map_err(|error| format!("{path}: {error}"))?;
+    let limit =
+        limit.to_string_lossy().parse().map_err(|error| format!("MAX_VERSIONS: {error}"))?;
+    let path = Path::new(path);
+    let screens = read_tally(path).map_err(|error| format!("{}: {error}", path.display()))?;
 
     for (name, picture) in sample_site() {
         print_plan(name, &plan(&picture, &screens, limit)?, &screens)?;
@@ -40,7 +43,7 @@ fn sample_site() -> [(&'static str, Picture); 3] {
     ]
 }
 
-fn read_tally(path: &str) -> Result<Vec<Screen>, Box<dyn Error>> {
+fn read_tally(path: &Path) -> Result<Vec<Screen>, Box<dyn Error>> {
     let text = fs::read_to_string(path)?;
     let mut lines = text.lines().zip(1..).filter(|(line, _)| !line.trim().is_empty());
     if !matches!(lines.next(), Some(("width,density,visits", _))) {
