@@ -3,12 +3,28 @@ use std::os::{fd::OwnedFd, unix::ffi::OsStrExt, unix::net::UnixStream};
 use std::process::{Command, Output};
 use std::{ffi::OsStr, fs, net::Shutdown, path::Path};
 
+const TALLY: &str = include_str!("../screens.csv");
+
 fn command() -> Command {
     Command::new(env!("CARGO_BIN_EXE_site_builder"))
 }
 
 fn site_builder(args: &[&str]) -> Output {
     command().args(args).output().unwrap()
+}
+
+/// Runs it on a tally with this text. Tests run at the same time, so each uses its own name.
+fn run_on(name: &str, tally: &str) -> Output {
+    let path = format!("{}/{name}", env!("CARGO_TARGET_TMPDIR"));
+    fs::write(&path, tally).unwrap();
+    site_builder(&[&path, "3"])
+}
+
+#[track_caller]
+fn assert_gives_the_sample_plan(name: &str, tally: &str) {
+    let output = run_on(name, tally);
+    assert_eq!(String::from_utf8(output.stderr).unwrap(), "", "{tally:?}");
+    assert_eq!(String::from_utf8(output.stdout).unwrap(), include_str!("sample_plan.txt"));
 }
 
 #[test]
@@ -20,10 +36,7 @@ fn it_prints_a_plan_for_each_picture() {
 
 #[test]
 fn it_names_a_bad_line_of_the_tally() {
-    let path = format!("{}/bad.csv", env!("CARGO_TARGET_TMPDIR"));
-    fs::write(&path, "width,density,visits\n390,3,10\n\n390,3\n").unwrap();
-
-    let output = site_builder(&[&path, "3"]);
+    let output = run_on("bad.csv", "width,density,visits\n390,3,10\n\n390,3\n");
     assert_eq!(output.status.code(), Some(1));
     assert!(String::from_utf8(output.stderr).unwrap().ends_with("line 4: expected three fields\n"));
 }
@@ -53,4 +66,9 @@ fn it_exits_with_1_if_even_the_error_cannot_be_written() {
     };
     let status = command().args(["screens.csv", "3"]).stdout(closed()).stderr(closed()).status();
     assert_eq!(status.unwrap().code(), Some(1));
+}
+
+#[test]
+fn it_reads_a_tally_that_a_spreadsheet_saved() {
+    assert_gives_the_sample_plan("saved.csv", &format!("\u{feff}{}", TALLY.replace('\n', "\r\n")));
 }
