@@ -72,3 +72,24 @@ fn it_exits_with_1_if_even_the_error_cannot_be_written() {
 fn it_reads_a_tally_that_a_spreadsheet_saved() {
     assert_gives_the_sample_plan("saved.csv", &format!("\u{feff}{}", TALLY.replace('\n', "\r\n")));
 }
+
+#[test]
+fn the_plan_does_not_depend_on_how_the_tally_is_spaced() {
+    for start in ["", "\u{feff}", "\n", "\u{feff}\r\n"] {
+        for comma in [",", ", ", "\t,\t"] {
+            for line_end in ["\n", "\r\n", " \n ", "\n\n"] {
+                let tally = TALLY.replace(',', comma).replace('\n', line_end);
+                assert_gives_the_sample_plan("spaced.csv", &format!("{start}{tally}"));
+            }
+        }
+    }
+}
+
+#[test]
+fn it_refuses_a_tally_with_other_columns() {
+    for header in ["", "visits,density,width", "width,density", "width,density,visits,extra"] {
+        let output = run_on("columns.csv", &format!("{header}\n390,3,10\n"));
+        assert_eq!(output.status.code(), Some(1));
+        assert!(output.stderr.ends_with(b"the first line has to be width,density,visits\n"));
+    }
+}
