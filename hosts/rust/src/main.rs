@@ -45,8 +45,9 @@ fn sample_site() -> [(&'static str, Picture); 3] {
 
 fn read_tally(path: &Path) -> Result<Vec<Screen>, Box<dyn Error>> {
     let text = fs::read_to_string(path)?;
+    let text = text.trim_start_matches('\u{feff}'); // Spreadsheets begin with a byte order mark.
     let mut lines = text.lines().zip(1..).filter(|(line, _)| !line.trim().is_empty());
-    if !matches!(lines.next(), Some(("width,density,visits", _))) {
+    if !lines.next().is_some_and(|(line, _)| fields(line) == ["width", "density", "visits"]) {
         return Err("the first line has to be width,density,visits".into());
     }
     lines
@@ -54,9 +55,14 @@ fn read_tally(path: &Path) -> Result<Vec<Screen>, Box<dyn Error>> {
         .collect()
 }
 
+fn fields(line: &str) -> Vec<&str> {
+    line.split(',').map(str::trim).collect()
+}
+
 fn parse_screen(line: &str) -> Result<Screen, Box<dyn Error>> {
-    let fields: Vec<&str> = line.split(',').map(str::trim).collect();
-    let [width, density, visits] = fields[..] else { return Err("expected three fields".into()) };
+    let [width, density, visits] = fields(line)[..] else {
+        return Err("expected three fields".into());
+    };
     Ok(Screen { width: width.parse()?, density: density.parse()?, visits: visits.parse()? })
 }
 
