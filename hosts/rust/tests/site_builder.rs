@@ -93,3 +93,10 @@ fn it_refuses_a_tally_with_other_columns() {
         assert!(output.stderr.ends_with(b"the first line has to be width,density,visits\n"));
     }
 }
+
+#[test]
+fn it_names_the_line_of_a_screen_with_no_width() {
+    let output = run_on("zero.csv", "width,density,visits\n390,3,10\n\n0,1,5\n");
+    let error = String::from_utf8(output.stderr).unwrap();
+    assert!(error.contains("zero.csv: line 4: "), "{error}");
+}
