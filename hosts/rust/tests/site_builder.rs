@@ -100,3 +100,25 @@ fn it_names_the_line_of_a_screen_with_no_width() {
     let error = String::from_utf8(output.stderr).unwrap();
     assert!(error.contains("zero.csv: line 4: "), "{error}");
 }
+
+#[test]
+fn it_names_the_line_whichever_field_is_bad() {
+    let bad_values = [
+        ["", "wide", "-1", "0", "2147483648"],
+        ["", "1.00001", "-1", "0", "1000.0001"],
+        ["", "many", "-1", "1.5", "18446744073709551616"],
+    ];
+    for (column, values) in bad_values.into_iter().enumerate() {
+        for (value, blank_lines) in values.into_iter().zip(0..) {
+            let mut row = ["390", "3", "10"];
+            row[column] = value;
+            let before = format!("{TALLY}{}", "\n".repeat(blank_lines));
+            let output = run_on("field.csv", &format!("{before}{}\n800,1,1\n", row.join(",")));
+
+            let error = String::from_utf8(output.stderr).unwrap();
+            let place = format!("field.csv: line {}: ", before.lines().count() + 1);
+            assert!(error.contains(&place), "{error}");
+            assert_eq!((output.status.code(), output.stdout.len()), (Some(1), 0));
+        }
+    }
+}
