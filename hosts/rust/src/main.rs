@@ -1,7 +1,7 @@
 //! A small site builder, which prints the files to generate for each picture of a sample site.
 use std::io::{self, Write};
 use std::{env, error::Error, fs, path::Path, process::ExitCode};
-use stet_srcset::{plan, Fluid, Picture, Plan, Rule, Screen, Slot, Version};
+use stet_srcset::{plan, shown_width, Fluid, Picture, Plan, Rule, Screen, Slot, Version};
 
 fn main() -> ExitCode {
     match run() {
@@ -63,7 +63,12 @@ fn parse_screen(line: &str) -> Result<Screen, Box<dyn Error>> {
     let [width, density, visits] = fields(line)[..] else {
         return Err("expected three fields".into());
     };
-    Ok(Screen { width: width.parse()?, density: density.parse()?, visits: visits.parse()? })
+    let screen =
+        Screen { width: width.parse()?, density: density.parse()?, visits: visits.parse()? };
+
+    // Any call checks a screen's ranges. Making one here lets the error name the line.
+    shown_width(&[], &screen)?;
+    Ok(screen)
 }
 
 fn print_plan(name: &str, plan: &Plan, screens: &[Screen]) -> io::Result<()> {
