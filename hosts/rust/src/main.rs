@@ -47,7 +47,8 @@ fn read_tally(path: &Path) -> Result<Vec<Screen>, Box<dyn Error>> {
     let text = fs::read_to_string(path)?;
     let text = text.trim_start_matches('\u{feff}'); // Spreadsheets begin with a byte order mark.
     let mut lines = text.lines().zip(1..).filter(|(line, _)| !line.trim().is_empty());
-    if !lines.next().is_some_and(|(line, _)| fields(line) == ["width", "density", "visits"]) {
+    let header = lines.next().map_or("", |(line, _)| line);
+    if fields(header) != ["width", "density", "visits"] {
         return Err("the first line has to be width,density,visits".into());
     }
     lines
