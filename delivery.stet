@@ -1,7 +1,7 @@
 // Works out which file each screen gets from a given set of widths, and what that wastes.
 
 import ./layout { Pixels, Screen }
-import ./picture { Picture }
+import ./picture { Dimensions, Picture }
 import ./rules { all_visits, audience, rise_below, served, waste }
 
 // No picture has more pixels than this, so the waste of 2^63 visits fits in an i128.
@@ -27,6 +27,21 @@ pub data Plan {
 
   // The same for an average visit, rounded up to a whole pixel.
   expected_waste: Int,
+}
+
+// What to publish of a picture that appears in several places.
+pub data SharedPlan {
+  versions: List<Dimensions>,  // The files to generate, narrowest first.
+  total_waste: i128,           // Over all the visits of all the uses.
+  expected_waste: Int,         // The same for an average visit, rounded up to a whole pixel.
+  uses: List<UsePlan>,         // One for each use, in the order given.
+}
+
+// What the shared versions mean for one use.
+pub data UsePlan {
+  // Every shared version and the original, with the rows of this use's tally that each serves. Its
+  // waste is this use's share of the total, and that share's average over this use's own visits.
+  plan: Plan,
 }
 
 pub spec fn Plan.widths(self) -> [Pixels] { @versions.map(version => version.width) }

@@ -3,6 +3,9 @@
 import ./layout { Pixels, Rule, Screen, shown_width }
 import ./rules { area, need }
 
+// A file's size in pixels.
+pub data Dimensions { width: Pixels, height: Pixels }
+
 // An original's size in pixels, and the rules that lay it out on the page.
 pub data Picture { width: Pixels, height: Pixels, layout: List<Rule> }
 

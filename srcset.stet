@@ -3,15 +3,16 @@
 part proofs/waste
 
 import ./candidates { Candidate, find_candidates, sum_up }
-import ./delivery { Plan, deliver }
+import ./delivery { Plan, SharedPlan, UsePlan, deliver }
 import ./downloads { are_candidates, between, download_with, download_within, reached, widest }
 import ./layout { Pixels, Screen }
-import ./picture { Picture }
+import ./picture { Dimensions, Picture }
 import ./rules {
   all_visits, area, audience, expected_waste, is_narrower, need, rise_below, served, visits_within,
   waste,
 }
 import ./search { best_widths }
+import ./usage { Use }
 
 // Chooses up to `max_versions` widths of a picture, with which the visits in the tally waste the
 // fewest pixels. The original is always published too, and doesn't count as a version.
@@ -90,6 +91,35 @@ export fn plan(picture: Picture, screens: [Screen], max_versions: u32) -> Plan {
   }
 
   deliver(picture, screens, chosen)
+}
+
+// Chooses up to `max_versions` widths of a picture for all the places where it appears, with which
+// their visits together waste the fewest pixels. A higher limit never raises the whole picture's
+// waste, though one use's share of it may rise.
+export fn plan_uses(original: Dimensions, uses: [Use], max_versions: u32) -> SharedPlan {
+  require visits_fit(uses), "the visits have to add up to less than 2^63"
+
+  picture = Picture { width: original.width, height: original.height, layout: [] }
+  tallies = uses.map(use => use.plain_tally(original))
+  whole = plan(picture, tallies.flat_map(tally => tally), max_versions)
+  widths = whole.versions.map(version => version.width)
+
+  SharedPlan {
+    versions: whole.versions.map(each => Dimensions { width: each.width, height: each.height }),
+    total_waste: whole.total_waste,
+    expected_waste: whole.expected_waste,
+    uses: tallies.map(tally => UsePlan { plan: deliver(picture, tally, widths) }),
+  }
+}
+
+fn visits_fit(uses: [Use]) -> Bool {
+  var total: i128 = 0
+  for use in uses {
+    total += total_visits(use.screens)
+    if total > Int.max_value() { return false }
+  }
+
+  true
 }
 
 fn total_visits(screens: [Screen]) -> i128 {

@@ -1,7 +1,10 @@
 //! Tests the library as a Rust program sees it.
 use std::fmt::Debug;
 use stet_srcset::stet::{CallError, ErrorKind};
-use stet_srcset::{plan, shown_width, Fluid, Picture, Rule, Screen, Slot};
+use stet_srcset::{plan, plan_uses, shown_width};
+use stet_srcset::{Dimensions, Fluid, Picture, Rule, Screen, Slot, Use};
+
+const PHOTO: Dimensions = Dimensions { width: 3000, height: 2000 };
 
 fn screen(width: u32, density: &str, visits: u64) -> Screen {
     Screen { width, density: density.parse().unwrap(), visits }
@@ -9,6 +12,10 @@ fn screen(width: u32, density: &str, visits: u64) -> Screen {
 
 fn fluid(fluid: Fluid) -> Rule {
     Rule::with_defaults(Slot::Fluid(fluid))
+}
+
+fn full_width(screens: &[Screen]) -> Use {
+    Use { layout: vec![], screens: screens.to_vec() }
 }
 
 #[track_caller]
@@ -121,4 +128,47 @@ fn the_largest_waste_reaches_rust_whole() {
     let each = i64::from(side).pow(2) - 1;
     assert_eq!(plan.expected_waste, each);
     assert_eq!(plan.total_waste, i128::from(each) * i128::from(i64::MAX));
+}
+
+#[test]
+fn a_shared_plan_has_versions_and_a_part_for_each_use() {
+    let hero = full_width(&[screen(390, "3", 500), screen(1920, "1", 300)]);
+    let card = Use {
+        layout: vec![Rule::with_defaults(Slot::Fixed(400))],
+        ..full_width(&[screen(390, "3", 200), screen(1920, "1", 100)])
+    };
+    let made = plan_uses(&PHOTO, &[hero, card], 2).unwrap();
+
+    let files: Vec<_> = made.versions.iter().map(|file| (file.width, file.height)).collect();
+    assert_eq!(files, [(1200, 800), (1920, 1280)]);
+    assert_eq!((made.total_waste, made.expected_waste), (109_020_000, 99_110));
+
+    let [hero, card] = &made.uses[..] else { panic!("{made:?}") };
+    assert_eq!(hero.plan.versions[1].screens, [1]);
+    assert_eq!(card.plan.versions[0].screens, [0, 1]);
+    assert_eq!((card.plan.total_waste, card.plan.expected_waste), (85_320_000, 284_400));
+}
+
+#[test]
+fn a_bad_use_is_refused_by_its_position_and_its_row_or_rule() {
+    let good = screen(390, "3", 1);
+    let after_a_good_one = |bad| plan_uses(&PHOTO, &[full_width(&[good]), bad], 1);
+
+    let no_density = full_width(&[good, good, screen(390, "0", 1)]);
+    assert_refused(after_a_good_one(no_density), "uses[1].screens[2]: a density has to be");
+    assert_refused(after_a_good_one(full_width(&[screen(0, "1", 0)])), "uses[1].screens[0].width");
+
+    let layout = vec![fluid(Fluid::default()), fluid(Fluid { columns: 0, ..Fluid::default() })];
+    assert_refused(after_a_good_one(Use { layout, ..full_width(&[]) }), "uses[1].layout[1]");
+
+    assert_refused(plan_uses(&Dimensions { height: 0, ..PHOTO }, &[], 1), "original.height");
+}
+
+#[test]
+fn the_visits_of_all_the_uses_have_to_fit_together() {
+    let seen = |visits| full_width(&[screen(10, "1", visits)]);
+    for visits in [[1 << 62, 1 << 62], [2, u64::MAX]] {
+        assert_refused(plan_uses(&PHOTO, &visits.map(seen), 1), "the visits have to add up");
+    }
+    assert!(plan_uses(&PHOTO, &[1 << 62, (1 << 62) - 1].map(seen), 1).is_ok());
 }

@@ -1,0 +1,69 @@
+// Worked examples of one picture that's planned for several uses.
+
+import ../delivery { SharedPlan }
+import ../layout { Density, Pixels, Rule, Screen }
+import ../picture { Dimensions }
+import ../srcset { plan_uses }
+import ../usage { Use }
+
+const photo = Dimensions { width: 3000, height: 2000 }
+
+fn row(width: Pixels, density: Density, visits: u64) -> Screen { Screen { width, density, visits } }
+
+fn fixed(width: u32, screens: [Screen]) -> Use {
+  Use { layout: [Rule { slot: :fixed(width) }], screens }
+}
+
+fn SharedPlan.files(self) -> List<Text> { @versions.map(each => "{each.width}x{each.height}") }
+
+fn SharedPlan.shares(self) -> List<i128> { @uses.map(use => use.plan.total_waste) }
+
+// Returns the rows of a use that each version serves, and then those that the original does.
+fn SharedPlan.rows(self, at: Size) -> List<List<Size>> {
+  (@uses[at].plan.versions + [@uses[at].plan.original]).map(file => file.screens)
+}
+
+const hero = Use { layout: [], screens: [row(390, 3, 500), row(1920, 1, 300)] }
+const card = fixed(400, [row(390, 3, 200), row(1920, 1, 100)])
+
+test "two uses share their versions, and each has its own rows and share" {
+  made = plan_uses(photo, [hero, card], 2)
+  expect made.files() == ["1200x800", "1920x1280"]
+  expect made.rows(0) == [[0], [1], []] and made.rows(1) == [[0, 1], [], []]
+  expect made.total_waste == 109_020_000 and made.expected_waste == 99_110
+  expect made.shares() == [23_700_000, 85_320_000]
+  expect made.uses.map(use => use.plan.expected_waste) == [29_625, 284_400]
+}
+
+test "a generous limit gives each need of each use its own version" {
+  made = plan_uses(photo, [hero, card], 9)
+  expect made.versions.map(version => version.width) == [400, 1170, 1200, 1920]
+  expect made.total_waste == 0 and made.expected_waste == 0
+}
+
+test "a higher limit lowers the whole waste, though one use's share rises" {
+  uses = [
+    fixed(600, [row(1920, 1, 2)]),
+    fixed(1500, [row(1920, 1, 1)]),
+    fixed(2400, [row(1920, 1, 2)]),
+  ]
+  one = plan_uses(photo, uses, 1)
+  expect one.files() == ["1500x1000"] and one.total_waste == 6_840_000
+  expect one.shares() == [2_520_000, 0, 4_320_000]
+
+  two = plan_uses(photo, uses, 2)
+  expect two.files() == ["600x400", "2400x1600"] and two.total_waste == 2_340_000
+  expect two.shares() == [0, 2_340_000, 0]
+}
+
+test "no uses need no versions" {
+  expect plan_uses(photo, [], 3)
+    == SharedPlan { versions: [], total_waste: 0, expected_waste: 0, uses: [] }
+}
+
+test "a use with an empty tally changes nothing else" {
+  made = plan_uses(photo, [hero, card, fixed(50, [])], 2)
+  expect SharedPlan { ..made, uses: made.uses[..2] } == plan_uses(photo, [hero, card], 2)
+  expect made.rows(2) == [[], [], []]
+  expect made.uses[2].plan.total_waste == 0 and made.uses[2].plan.expected_waste == 0
+}
