@@ -40,6 +40,14 @@ pub data Rule {
   max_screen: u32? = none,  // The widest, if there's a limit.
 } where min_screen <= (max_screen else min_screen), "min_screen can't be above max_screen"
 
+// A side of a picture times a side of a box's shape.
+pub type Factor = Int where 1 <= it <= 2_147_483_647 * 10_000
+
+// A picture that's cropped at its sides is drawn `times / over` as wide as its slot.
+pub data Widening { times: Factor, over: Factor }
+
+pub const no_widening = Widening { times: 1, over: 1 }
+
 // Returns how many device pixels wide a picture appears on a screen, rounded up. As with HTML's
 // `sizes`, the first rule that applies decides, and if none does, the picture fills the screen.
 export fn shown_width(layout: [Rule], screen: Screen) -> u64 {
@@ -52,9 +60,14 @@ export fn shown_width(layout: [Rule], screen: Screen) -> u64 {
     just_fills(result, Slot.fixed(screen.width), screen)
   }
 
+  u64(widened_width(layout, screen, no_widening))
+}
+
+// The same, for a picture that may be drawn wider than its slot.
+pub fn widened_width(layout: [Rule], screen: Screen, widening: Widening) -> i128 {
   rule = layout.first_where(rule => rule.applies_to(screen))
   slot = rule?.slot else Slot.fixed(screen.width)
-  slot.device_width(screen)
+  slot.device_width(screen, widening)
 }
 
 fn Rule.applies_to(self, screen: Screen) -> Bool {
@@ -66,16 +79,16 @@ const parts_per_pixel = 10_000
 const units_per_density = 10_000
 
 // The only rounding is in the last step, so a width that's exactly whole is never one too large.
-fn Slot.device_width(self, screen: Screen) -> u64 {
-  claim just_fills(result, self, screen)
+fn Slot.device_width(self, screen: Screen, widening: Widening) -> i128 {
+  claim if widening == no_widening { just_fills(result, self, screen) }
 
   (parts, columns) = match self {
     :fixed(width) => (Int(width) * parts_per_pixel, 1)
     :fluid(fluid) => (fluid.content_parts(screen), Int(fluid.columns))
   }
 
-  divisor = i128(columns) * parts_per_pixel * units_per_density
-  u64((i128(parts) * screen.density.units + divisor - 1) / divisor)
+  divisor = i128(columns) * parts_per_pixel * units_per_density * widening.over
+  (i128(parts) * screen.density.units * widening.times + divisor - 1) / divisor
 }
 
 // Returns the room that's left for the columns. As in CSS, gaps that don't fit leave none.

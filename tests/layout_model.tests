@@ -1,8 +1,10 @@
 // A plain model of layout rules, in exact fractions. It calls none of the library's helpers.
 
 import ../layout { Density, Fluid, Percent, Pixels, Rule, Screen, Slot, shown_width }
+import ../picture { Dimensions }
+import ../usage { Use }
 
-data Fraction { top: i128, bottom: i128 }
+pub data Fraction { top: i128, bottom: i128 }
 
 fn whole(number: u32) -> Fraction { Fraction { top: number, bottom: 1 } }
 
@@ -24,7 +26,7 @@ fn css_width(slot: Slot, screen: Screen) -> Fraction {
   }
 }
 
-pub fn model_width(layout: [Rule], screen: Screen) -> Int {
+fn slot_width(layout: [Rule], screen: Screen) -> Fraction {
   // Going backward, each rule that applies overrides those after it.
   var css = whole(screen.width)
   for rule in reverse layout {
@@ -33,9 +35,38 @@ pub fn model_width(layout: [Rule], screen: Screen) -> Int {
     css = css_width(rule.slot, screen)
   }
 
+  css
+}
+
+fn in_device_pixels(css: Fraction, screen: Screen) -> i128 {
   top = css.top * screen.density.units
   bottom = css.bottom * 10_000
-  Int(top / bottom) + Int(top % bottom != 0)
+  top / bottom + Int(top % bottom != 0)
+}
+
+pub fn model_width(layout: [Rule], screen: Screen) -> Int {
+  Int(in_device_pixels(slot_width(layout, screen), screen))
+}
+
+// Returns the width in CSS pixels at which a use draws the picture.
+pub fn drawn_width(original: Dimensions, use: Use, screen: Screen) -> Fraction {
+  slot = slot_width(use.layout, screen)
+  shape = use.shape else return slot
+  covering = Fraction {
+    top: slot.top * shape.down * original.width,
+    bottom: slot.bottom * shape.across * original.height,
+  }
+
+  box_is_taller = Fraction { top: original.height, bottom: original.width }.is_below(Fraction {
+    top: shape.down,
+    bottom: shape.across,
+  })
+
+  if box_is_taller { covering } else { slot }
+}
+
+pub fn model_need(original: Dimensions, use: Use, screen: Screen) -> Int {
+  Int(min(max(in_device_pixels(drawn_width(original, use, screen), screen), 1), original.width))
 }
 
 // A rule for screens up to about 10 pixels wide, so that ranges overlap and widths meet their ends.

@@ -1,10 +1,10 @@
 // Worked examples of one picture that's planned for several uses.
 
 import ../delivery { SharedPlan }
-import ../layout { Density, Pixels, Rule, Screen }
+import ../layout { Density, Fluid, Pixels, Rule, Screen }
 import ../picture { Dimensions }
 import ../srcset { plan_uses }
-import ../usage { Use }
+import ../usage { Shape, Use }
 
 const photo = Dimensions { width: 3000, height: 2000 }
 
@@ -66,4 +66,32 @@ test "a use with an empty tally changes nothing else" {
   expect SharedPlan { ..made, uses: made.uses[..2] } == plan_uses(photo, [hero, card], 2)
   expect made.rows(2) == [[], [], []]
   expect made.uses[2].plan.total_waste == 0 and made.uses[2].plan.expected_waste == 0
+}
+
+test "a box that's taller than the picture widens it, and the need is rounded only once" {
+  badge = fixed(101, [row(1536, 1.25, 10)])
+  square = plan_uses(photo, [Use { ..badge, shape: Shape { across: 1, down: 1 } }], 5)
+  expect square.files() == ["190x127"] and square.total_waste == 0
+
+  for use in [badge, Use { ..badge, shape: Shape { across: 16, down: 9 } }] {
+    made = plan_uses(photo, [use], 5)
+    expect made.files() == ["127x85"] and made.total_waste == 0
+  }
+}
+
+test "a shape that draws the picture wider than the original gets the original" {
+  story = Use { layout: [], screens: [row(390, 3, 10)], shape: Shape { across: 9, down: 16 } }
+  made = plan_uses(photo, [story], 5)
+  expect made.versions == [] and made.rows(0) == [[0]] and made.total_waste == 0
+}
+
+test "the widest slot, the densest screen and the greatest widening don't overflow" {
+  strip = Dimensions { width: 2_147_483_647, height: 1 }
+  tower = Use {
+    layout: [Rule { slot: :fluid(Fluid { percent: 10_000 }) }],
+    screens: [row(2_147_483_647, 1000, 1)],
+    shape: Shape { across: 1, down: 10_000 },
+  }
+
+  expect plan_uses(strip, [tower], 1).rows(0) == [[0]]
 }

@@ -2,18 +2,18 @@
 // library's helpers.
 
 import random
-import ./layout_model { TinyLayout, layout_of, model_width }
+import ./layout_model { TinyLayout, layout_of, model_need }
 import ../delivery { Plan }
 import ../layout { Density, Pixels, Screen }
 import ../picture { Dimensions, Picture }
 import ../srcset { plan, plan_uses }
-import ../usage { Use }
+import ../usage { Shape, Use }
 
 type Side = Pixels where it <= 9
 type Limit = u32 where it <= 4
 
 // Generated lists are mostly short and alike, so a use's tally comes from a seed.
-data TinyUse { rules: TinyLayout, seed: u64 }
+data TinyUse { rules: TinyLayout, shape: (Side, Side)?, seed: u64 }
 type TinyUses = List<TinyUse> where it.size <= 4
 
 fn use_of(tiny: TinyUse) -> Use {
@@ -24,14 +24,13 @@ fn use_of(tiny: TinyUse) -> Use {
     visits: u64(rng.below(5)),
   })
 
-  Use { layout: layout_of(tiny.rules), screens }
+  shape = tiny.shape.map(((across, down)) => Shape { across, down })
+  Use { layout: layout_of(tiny.rules), screens, shape }
 }
 
 data Model { original: Dimensions, uses: List<Use> }
 
-fn Model.needed(self, use: Use, screen: Screen) -> Int {
-  min(max(model_width(use.layout, screen), 1), Int(@original.width))
-}
+fn Model.needed(self, use: Use, screen: Screen) -> Int { model_need(@original, use, screen) }
 
 fn Model.height_at(self, width: Int) -> Int {
   exact = F64(width * @original.height) / F64(@original.width)
@@ -150,4 +149,14 @@ test "one plain use gets the plan that its picture would" (
   original = Dimensions { width: picture.width, height: picture.height }
   made = plan_uses(original, [Use { layout: picture.layout, screens }], limit)
   expect made.uses[0].plan == plan(picture, screens, limit)
+}
+
+test "a lone row gets the width that the model needs, at any size" (
+  original: Dimensions,
+  use: Use,
+  screen: Screen,
+) {
+  lone = Use { ..use, screens: [Screen { ..screen, visits: 1 }] }
+  file = plan_uses(original, [lone], 1).versions.first() else original
+  expect file.width == model_need(original, use, screen)
 }

@@ -2,7 +2,7 @@
 use std::fmt::Debug;
 use stet_srcset::stet::{CallError, ErrorKind};
 use stet_srcset::{plan, plan_uses, shown_width};
-use stet_srcset::{Dimensions, Fluid, Picture, Rule, Screen, Slot, Use};
+use stet_srcset::{Dimensions, Fluid, Picture, Rule, Screen, Shape, Slot, Use};
 
 const PHOTO: Dimensions = Dimensions { width: 3000, height: 2000 };
 
@@ -15,7 +15,7 @@ fn fluid(fluid: Fluid) -> Rule {
 }
 
 fn full_width(screens: &[Screen]) -> Use {
-    Use { layout: vec![], screens: screens.to_vec() }
+    Use::with_defaults(vec![], screens.to_vec())
 }
 
 #[track_caller]
@@ -171,4 +171,16 @@ fn the_visits_of_all_the_uses_have_to_fit_together() {
         assert_refused(plan_uses(&PHOTO, &visits.map(seen), 1), "the visits have to add up");
     }
     assert!(plan_uses(&PHOTO, &[1 << 62, (1 << 62) - 1].map(seen), 1).is_ok());
+}
+
+#[test]
+fn a_shape_has_sides_from_1_to_10000() {
+    let second_shaped = |across, down| {
+        let shaped = Use { shape: Some(Shape { across, down }), ..full_width(&[]) };
+        plan_uses(&PHOTO, &[full_width(&[]), shaped], 1)
+    };
+    for (across, down) in [(0, 1), (1, 10_001), (1, 0), (10_001, 1)] {
+        assert_refused(second_shaped(across, down), "uses[1].shape");
+    }
+    assert!(second_shaped(1, 10_000).is_ok() && second_shaped(10_000, 1).is_ok());
 }
