@@ -12,7 +12,8 @@ pub data Shape { across: ShapeSide, down: ShapeSide }
 pub data Use {
   layout: List<Rule>,
   screens: List<Screen>,
-  shape: Shape? = none,  // If there is one, the slot is such a box, and the picture covers it.
+  shape: Shape? = none,   // If there is one, the slot is such a box, and the picture covers it.
+  is_lazy: Bool = false,  // If so, the picture isn't fetched where its slot's width is exactly 0.
 }
 
 // To cover a box that's taller in shape than itself, a picture has to overflow the box's sides.
@@ -27,9 +28,13 @@ pub fn Use.widening(self, original: Dimensions) -> Widening {
 // Such tallies can be joined and planned as one, whatever their uses' layouts were.
 pub fn Use.plain_tally(self, original: Dimensions) -> List<Screen> {
   widening = @widening(original)
-  @screens.map(screen => Screen {
-    width: Pixels(widened_width(@layout, screen, widening).clamp(1, original.width)),
-    density: 1,
-    visits: screen.visits,
+  @screens.map(screen => {
+    // This is rounded up, so it's only 0 if the slot has no room at all.
+    drawn = widened_width(@layout, screen, widening)
+    Screen {
+      width: Pixels(drawn.clamp(1, original.width)),
+      density: 1,
+      visits: if @is_lazy and drawn == 0 { 0 } else { screen.visits },
+    }
   })
 }

@@ -26,7 +26,7 @@ fn css_width(slot: Slot, screen: Screen) -> Fraction {
   }
 }
 
-fn slot_width(layout: [Rule], screen: Screen) -> Fraction {
+pub fn slot_width(layout: [Rule], screen: Screen) -> Fraction {
   // Going backward, each rule that applies overrides those after it.
   var css = whole(screen.width)
   for rule in reverse layout {

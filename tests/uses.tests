@@ -95,3 +95,33 @@ test "the widest slot, the densest screen and the greatest widening don't overfl
 
   expect plan_uses(strip, [tower], 1).rows(0) == [[0]]
 }
+
+const sidebar = Use {
+  layout: [Rule { slot: :fixed(0), max_screen: 767 }, Rule { slot: :fixed(1000) }],
+  screens: [row(390, 3, 9000), row(1920, 1, 200)],
+}
+
+test "a hidden picture is downloaded if its use isn't lazy" {
+  made = plan_uses(photo, [sidebar], 1)
+  expect made.files() == ["1x1"] and made.rows(0) == [[0], [1]]
+  expect made.total_waste == 1_066_600_000 and made.expected_waste == 115_935
+}
+
+test "a lazy use's hidden rows get a file, but count in neither the choice nor the averages" {
+  lazy = Use { ..sidebar, is_lazy: true }
+  one = plan_uses(photo, [lazy], 1)
+  expect one.files() == ["1000x667"] and one.rows(0) == [[0, 1], []] and one.total_waste == 0
+
+  bare = plan_uses(photo, [lazy], 0)
+  expect bare.total_waste == 1_066_600_000 and bare.expected_waste == 5_333_000
+  expect bare.uses[0].plan.expected_waste == 5_333_000
+}
+
+test "gaps that leave no room hide a lazy use, but any part of a pixel shows it" {
+  layout = [Rule { slot: :fluid(Fluid { gaps: 400, columns: 1000 }) }]
+  lazy_on = [399, 400, 401].map(width => {
+    plan_uses(photo, [Use { layout, screens: [row(Pixels(width), 0.0001, 1)], is_lazy: true }], 1)
+  })
+
+  expect lazy_on.map(made => made.versions.size) == [0, 0, 1]
+}

@@ -2,7 +2,7 @@
 // library's helpers.
 
 import random
-import ./layout_model { TinyLayout, layout_of, model_need }
+import ./layout_model { TinyLayout, layout_of, model_need, slot_width }
 import ../delivery { Plan }
 import ../layout { Density, Pixels, Screen }
 import ../picture { Dimensions, Picture }
@@ -13,7 +13,7 @@ type Side = Pixels where it <= 9
 type Limit = u32 where it <= 4
 
 // Generated lists are mostly short and alike, so a use's tally comes from a seed.
-data TinyUse { rules: TinyLayout, shape: (Side, Side)?, seed: u64 }
+data TinyUse { rules: TinyLayout, shape: (Side, Side)?, is_lazy: Bool, seed: u64 }
 type TinyUses = List<TinyUse> where it.size <= 4
 
 fn use_of(tiny: TinyUse) -> Use {
@@ -25,7 +25,7 @@ fn use_of(tiny: TinyUse) -> Use {
   })
 
   shape = tiny.shape.map(((across, down)) => Shape { across, down })
-  Use { layout: layout_of(tiny.rules), screens, shape }
+  Use { layout: layout_of(tiny.rules), screens, shape, is_lazy: tiny.is_lazy }
 }
 
 data Model { original: Dimensions, uses: List<Use> }
@@ -42,13 +42,17 @@ fn Model.served(self, widths: [Int], use: Use, screen: Screen) -> Int {
   widths.filter(width => width >= needed).min() else @original.width
 }
 
-fn visits_of(use: Use) -> Int { use.screens.sum(screen => Int(screen.visits)) }
+fn downloads(use: Use, screen: Screen) -> Int {
+  if use.is_lazy and slot_width(use.layout, screen).top == 0 { 0 } else { Int(screen.visits) }
+}
+
+fn visits_of(use: Use) -> Int { use.screens.sum(screen => downloads(use, screen)) }
 
 fn Model.share(self, widths: [Int], use: Use) -> Int {
   use.screens.sum(screen => {
     served = @served(widths, use, screen)
     needed = @needed(use, screen)
-    Int(screen.visits) * (served * @height_at(served) - needed * @height_at(needed))
+    downloads(use, screen) * (served * @height_at(served) - needed * @height_at(needed))
   })
 }
 
@@ -157,6 +161,7 @@ test "a lone row gets the width that the model needs, at any size" (
   screen: Screen,
 ) {
   lone = Use { ..use, screens: [Screen { ..screen, visits: 1 }] }
+  is_fetched = visits_of(lone) > 0
   file = plan_uses(original, [lone], 1).versions.first() else original
-  expect file.width == model_need(original, use, screen)
+  expect file.width == if is_fetched { model_need(original, use, screen) } else { original.width }
 }

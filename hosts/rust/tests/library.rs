@@ -184,3 +184,14 @@ fn a_shape_has_sides_from_1_to_10000() {
     }
     assert!(second_shaped(1, 10_000).is_ok() && second_shaped(10_000, 1).is_ok());
 }
+
+#[test]
+fn visits_that_a_lazy_use_hides_still_have_to_fit() {
+    let hidden = |visits| Use {
+        layout: vec![Rule::with_defaults(Slot::Fixed(0))],
+        is_lazy: true,
+        ..full_width(&[screen(10, "1", visits)])
+    };
+    assert_refused(plan_uses(&PHOTO, &[hidden(1 << 63)], 1), "the visits have to add up");
+    assert!(plan_uses(&PHOTO, &[hidden(1 << 62)], 1).unwrap().versions.is_empty());
+}
