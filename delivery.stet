@@ -42,6 +42,9 @@ pub data UsePlan {
   // Every shared version and the original, with the rows of this use's tally that each serves. Its
   // waste is this use's share of the total, and that share's average over this use's own visits.
   plan: Plan,
+
+  // The text for its `sizes` attribute.
+  sizes: Text,
 }
 
 pub spec fn Plan.widths(self) -> [Pixels] { @versions.map(version => version.width) }

@@ -12,6 +12,7 @@ import ./rules {
   waste,
 }
 import ./search { best_widths }
+import ./sizes { sizes_text }
 import ./usage { Use }
 
 // Chooses up to `max_versions` widths of a picture, with which the visits in the tally waste the
@@ -108,7 +109,10 @@ export fn plan_uses(original: Dimensions, uses: [Use], max_versions: u32) -> Sha
     versions: whole.versions.map(each => Dimensions { width: each.width, height: each.height }),
     total_waste: whole.total_waste,
     expected_waste: whole.expected_waste,
-    uses: tallies.map(tally => UsePlan { plan: deliver(picture, tally, widths) }),
+    uses: List.filled_by(uses.size, at => UsePlan {
+      plan: deliver(picture, tallies[at], widths),
+      sizes: sizes_text(uses[at].layout, uses[at].widening(original)),
+    }),
   }
 }
 

@@ -33,6 +33,7 @@ test "two uses share their versions, and each has its own rows and share" {
   expect made.total_waste == 109_020_000 and made.expected_waste == 99_110
   expect made.shares() == [23_700_000, 85_320_000]
   expect made.uses.map(use => use.plan.expected_waste) == [29_625, 284_400]
+  expect made.uses.map(use => use.sizes) == ["100vw", "400px"]
 }
 
 test "a generous limit gives each need of each use its own version" {
@@ -66,6 +67,7 @@ test "a use with an empty tally changes nothing else" {
   expect SharedPlan { ..made, uses: made.uses[..2] } == plan_uses(photo, [hero, card], 2)
   expect made.rows(2) == [[], [], []]
   expect made.uses[2].plan.total_waste == 0 and made.uses[2].plan.expected_waste == 0
+  expect made.uses[2].sizes == "50px"
 }
 
 test "a box that's taller than the picture widens it, and the need is rounded only once" {
@@ -124,4 +126,9 @@ test "gaps that leave no room hide a lazy use, but any part of a pixel shows it"
   })
 
   expect lazy_on.map(made => made.versions.size) == [0, 0, 1]
+}
+
+test "a shape that doesn't widen the picture leaves its sizes as the screen's width" {
+  shape = each(Shape { across: 3, down: 2 }, Shape { across: 16, down: 9 })
+  expect plan_uses(photo, [Use { ..hero, shape }], 1).uses[0].sizes == "100vw"
 }

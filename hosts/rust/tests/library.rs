@@ -147,6 +147,7 @@ fn a_shared_plan_has_versions_and_a_part_for_each_use() {
     assert_eq!(hero.plan.versions[1].screens, [1]);
     assert_eq!(card.plan.versions[0].screens, [0, 1]);
     assert_eq!((card.plan.total_waste, card.plan.expected_waste), (85_320_000, 284_400));
+    assert_eq!([&hero.sizes, &card.sizes], ["100vw", "400px"]);
 }
 
 #[test]

@@ -1,0 +1,171 @@
+// Reads a use's `sizes` as HTML and CSS say that a browser does, in exact fractions. It calls none
+// of the library's helpers, and it panics on text that isn't valid, where a browser would skip it.
+
+import ./layout_model { Fraction, TinyLayout, drawn_width, layout_of }
+import ../layout { Fluid, Pixels, Rule, Screen }
+import ../picture { Dimensions }
+import ../srcset { plan_uses }
+import ../usage { Shape, Use }
+
+fn fraction(top: i128, bottom: i128 = 1) -> Fraction {
+  var common = bottom, rest = top.abs()
+  while rest != 0 { rest = replace(edit common, rest) % rest }
+  Fraction { top: top / common, bottom: bottom / common }
+}
+
+fn minus(left: Fraction, right: Fraction) -> Fraction {
+  fraction(left.top * right.bottom - right.top * left.bottom, left.bottom * right.bottom)
+}
+
+type Browser { rest: Text, screen_width: Int }
+
+fn Browser.skips(edit self, word: Str) -> Bool {
+  @rest = @rest.strip_prefix(word) else return false
+  true
+}
+
+fn Browser.needs(edit self, word: Str) {
+  if not @skips(word) { panic("no {word} at {@rest}") }
+}
+
+fn Browser.digit(edit self) -> Int? {
+  for digit in 0..10 {
+    if @skips("{digit}") { return digit }
+  }
+
+  none
+}
+
+fn Browser.number(edit self) -> Fraction {
+  var top: i128 = @digit() else panic("no number at {@rest}"), bottom: i128 = 1
+  while @digit() is some(digit) { top = top * 10 + digit }
+  if @skips(".") {
+    while @digit() is some(digit) {
+      top = top * 10 + digit
+      bottom *= 10
+    }
+
+    if bottom == 1 { panic("no digit after a point") }
+  }
+
+  fraction(top, bottom)
+}
+
+// Arithmetic is only allowed inside a function.
+fn Browser.length(edit self) -> Fraction {
+  if @skips("calc(") { return @difference(")") }
+
+  for name in ["min(", "max("] {
+    if not @skips(name) { continue }
+
+    first = @difference(", ")
+    second = @difference(")")
+    return if (minus(first, second).top < 0) == (name == "min(") { first } else { second }
+  }
+
+  number = @number()
+  if @skips("vw") {
+    return fraction(number.top * @screen_width, number.bottom * 100)
+  }
+
+  @needs("px")
+  number
+}
+
+fn Browser.product(edit self) -> Fraction {
+  var value = @length()
+  loop {
+    is_times = @skips(" * ")
+    if not is_times and not @skips(" / ") { return value }
+
+    number = @number()
+    factor = if is_times { number } else { fraction(number.bottom, number.top) }
+    value = fraction(value.top * factor.top, value.bottom * factor.bottom)
+  }
+}
+
+fn Browser.difference(edit self, end: Str) -> Fraction {
+  var value = @product()
+  while @skips(" - ") { value = minus(value, @product()) }
+  @needs(end)
+  value
+}
+
+fn Browser.matches(edit self) -> Bool {
+  is_min = @skips("(min-width: ")
+  if not is_min { @needs("(max-width: ") }
+  beyond = minus(fraction(@screen_width), @length()).top
+  @needs(")")
+  are_others_met = not @skips(" and ") or @matches()
+  are_others_met and if is_min { beyond >= 0 } else { beyond <= 0 }
+}
+
+// The first entry that matches decides. Just the last has no condition, and none is negative.
+fn read_sizes(sizes: Str, screen_width: Int) -> Fraction {
+  var browser = Browser { rest: sizes, screen_width }, matching = List<Fraction>()
+  loop {
+    is_last = not browser.rest.starts_with("(")
+    applies = is_last or browser.matches()
+    if not is_last { browser.needs(" ") }
+    length = browser.length()
+    expect length.top >= 0
+    if applies { matching.push(length) }
+    if is_last { break }
+    browser.needs(", ")
+  }
+
+  expect browser.rest == ""
+  matching[0]
+}
+
+fn sizes_of(original: Dimensions, use: Use) -> Text { plan_uses(original, [use], 1).uses[0].sizes }
+
+test "a grid's sizes gives its column's width, or more for a square box" {
+  photo = Dimensions { width: 3000, height: 2000 }
+  grid = Fluid { max_width: 1200, gaps: 60, columns: 3 }
+  card = Use { layout: [Rule { slot: :fluid(grid), min_screen: 768 }], screens: [] }
+  screens = [767, 768, 1000, 1920]
+  expect screens.map(width => read_sizes(sizes_of(photo, card), width))
+    == [fraction(767), fraction(236), fraction(940, 3), fraction(380)]
+
+  square = Use { ..card, shape: Shape { across: 1, down: 1 } }
+  expect screens.map(width => read_sizes(sizes_of(photo, square), width))
+    == [fraction(2301, 2), fraction(354), fraction(470), fraction(570)]
+}
+
+fn expect_drawn_widths(original: Dimensions, use: Use, screen_widths: [Int]) {
+  sizes = sizes_of(original, use)
+  for width in screen_widths.filter_map(width => Pixels.of(width)) {
+    drawn = drawn_width(original, use, Screen { width, density: 1, visits: 1 })
+    expect read_sizes(sizes, width) == fraction(drawn.top, drawn.bottom)
+  }
+}
+
+test "with overlapping rules, sizes gives the drawn width on every small screen" (
+  original: Dimensions,
+  rules: TinyLayout,
+  shape: Shape?,
+) {
+  use = Use { layout: layout_of(rules), screens: [], shape }
+  expect_drawn_widths(original, use, List.filled_by(21, at => at + 1))
+}
+
+type AnyLayout = List<Rule> where it.size <= 8
+
+test "with any rules, sizes gives the width that was planned, at and beside their ends" (
+  original: Dimensions,
+  layout: AnyLayout,
+  shape: Shape?,
+  screen: Screen,
+) {
+  use = Use { layout, screens: [Screen { ..screen, visits: 1 }], shape }
+  ends = layout.flat_map(rule => [Int(rule.min_screen), Int(rule.max_screen else 0)])
+  expect_drawn_widths(original, use, ends.flat_map(end => [end - 1, end, end + 1]) + [screen.width])
+
+  // A lone row's file is just as wide as the plan took it to need.
+  made = plan_uses(original, [use], 1)
+  read = read_sizes(made.uses[0].sizes, screen.width)
+  divisor = read.bottom * 10_000
+  wanted = (read.top * screen.density.units + divisor - 1) / divisor
+  expect (made.versions.first() else original).width == wanted.clamp(1, original.width)
+}
