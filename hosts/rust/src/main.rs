@@ -1,7 +1,8 @@
 //! A small site builder, which prints the files to generate for each picture of a sample site.
 use std::io::{self, Write};
 use std::{env, error::Error, fs, path::Path, process::ExitCode};
-use stet_srcset::{plan, shown_width, Fluid, Picture, Plan, Rule, Screen, Slot, Version};
+use stet_srcset::{plan, plan_uses, shown_width, Dimensions, Fluid, Picture, Plan, Rule, Screen};
+use stet_srcset::{Shape, SharedPlan, Slot, Use, Version};
 
 fn main() -> ExitCode {
     match run() {
@@ -27,19 +28,40 @@ fn run() -> Result<(), Box<dyn Error>> {
     for (name, picture) in sample_site() {
         print_plan(name, &plan(&picture, &screens, limit)?, &screens)?;
     }
-    Ok(())
+
+    let (names, uses): (Vec<_>, Vec<_>) = sample_uses(&screens).into_iter().unzip();
+    let shared = plan_uses(&Dimensions { width: 3000, height: 2000 }, &uses, limit)?;
+    Ok(print_shared_plan("photo", &shared, &names, &screens)?)
+}
+
+fn fluid(fluid: Fluid) -> Rule {
+    Rule::with_defaults(Slot::Fluid(fluid))
+}
+
+fn grid() -> Vec<Rule> {
+    let one_column = Fluid { gaps: 32, ..Fluid::default() };
+    let three_columns = Fluid { max_width: Some(1200), gaps: 96, columns: 3, ..Fluid::default() };
+    vec![Rule { max_screen: Some(767), ..fluid(one_column) }, fluid(three_columns)]
 }
 
 fn sample_site() -> [(&'static str, Picture); 3] {
-    let fluid = |fluid| Rule::with_defaults(Slot::Fluid(fluid));
-    let one_column = Fluid { gaps: 32, ..Fluid::default() };
-    let three_columns = Fluid { max_width: Some(1200), gaps: 96, columns: 3, ..Fluid::default() };
-    let grid = vec![Rule { max_screen: Some(767), ..fluid(one_column) }, fluid(three_columns)];
     let badge = vec![Rule::with_defaults(Slot::Fixed(96))];
     [
         ("hero", Picture { width: 3200, height: 1800, layout: vec![fluid(Fluid::default())] }),
-        ("card", Picture { width: 2400, height: 1600, layout: grid }),
+        ("card", Picture { width: 2400, height: 1600, layout: grid() }),
         ("avatar", Picture { width: 256, height: 256, layout: badge }),
+    ]
+}
+
+/// The places where one photo appears. A real site would have a tally for each.
+fn sample_uses(screens: &[Screen]) -> [(&'static str, Use); 3] {
+    let laid_out = |layout| Use::with_defaults(layout, screens.to_vec());
+    let fixed = |width| Rule::with_defaults(Slot::Fixed(width));
+    let not_on_phones = vec![Rule { max_screen: Some(767), ..fixed(0) }, fixed(160)];
+    [
+        ("hero", laid_out(vec![])),
+        ("square card", Use { shape: Some(Shape { across: 1, down: 1 }), ..laid_out(grid()) }),
+        ("thumbnail", Use { is_lazy: true, ..laid_out(not_on_phones) }),
     ]
 }
 
@@ -79,6 +101,28 @@ fn print_plan(name: &str, plan: &Plan, screens: &[Screen]) -> io::Result<()> {
         writeln!(out, "  generate {}", describe(version, screens))?;
     }
     writeln!(out, "  original {}", describe(&plan.original, screens))
+}
+
+fn print_shared_plan(
+    name: &str,
+    shared: &SharedPlan,
+    use_names: &[&str],
+    screens: &[Screen],
+) -> io::Result<()> {
+    let mut out = io::stdout().lock();
+    writeln!(out, "{name}: {} pixels wasted per visit", shared.expected_waste)?;
+    for version in &shared.versions {
+        writeln!(out, "  generate {}x{}", version.width, version.height)?;
+    }
+    for (name, part) in use_names.iter().zip(&shared.uses) {
+        writeln!(out, "  as {name}: {} pixels wasted per visit", part.plan.expected_waste)?;
+        writeln!(out, "    sizes=\"{}\"", part.sizes)?;
+        for version in &part.plan.versions {
+            writeln!(out, "    version {}", describe(version, screens))?;
+        }
+        writeln!(out, "    original {}", describe(&part.plan.original, screens))?;
+    }
+    Ok(())
 }
 
 fn describe(file: &Version, screens: &[Screen]) -> String {
