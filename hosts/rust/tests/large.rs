@@ -1,5 +1,5 @@
 //! Plans with tallies as large as a busy site's, and larger.
-use stet_srcset::{plan, Density, Fluid, Picture, Rule, Screen, Slot};
+use stet_srcset::{plan, plan_uses, Density, Dimensions, Fluid, Picture, Rule, Screen, Slot, Use};
 
 /// Returns screens of many widths and densities, with a few popular ones. It always gives the same.
 fn tally(rows: usize) -> Vec<Screen> {
@@ -137,4 +137,29 @@ fn a_million_screens_are_each_served_once_and_more_versions_waste_less() {
         last_waste = plan.total_waste;
     }
     assert_eq!(last_waste, 0);
+}
+
+#[test]
+fn a_million_screens_split_among_many_uses_get_the_plan_of_one() {
+    let (picture, screens) = (card(8000, 4500), tally(1_000_000));
+    let whole = plan(&picture, &screens, 6).unwrap();
+
+    let original = Dimensions { width: picture.width, height: picture.height };
+    let like_use = |rows: &[Screen]| Use::with_defaults(picture.layout.clone(), rows.to_vec());
+    let uses: Vec<Use> = screens.chunks(100).map(like_use).collect();
+    let shared = plan_uses(&original, &uses, 6).unwrap();
+
+    assert_eq!(shared.total_waste, whole.total_waste);
+    assert_eq!(shared.expected_waste, whole.expected_waste);
+    let shares = shared.uses.iter().map(|part| part.plan.total_waste);
+    assert_eq!(shares.sum::<i128>(), whole.total_waste);
+
+    assert_eq!(shared.versions.len(), whole.versions.len());
+    for (at, version) in whole.versions.iter().enumerate() {
+        assert_eq!(shared.versions[at].width, version.width);
+        let rows = shared.uses.iter().enumerate().flat_map(|(position, part)| {
+            part.plan.versions[at].screens.iter().map(move |row| 100 * position + row)
+        });
+        assert!(rows.eq(version.screens.iter().copied()));
+    }
 }
