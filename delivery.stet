@@ -49,6 +49,8 @@ pub data UsePlan {
 
 pub spec fn Plan.widths(self) -> [Pixels] { @versions.map(version => version.width) }
 
+pub spec fn SharedPlan.widths(self) -> [Pixels] { @versions.map(version => version.width) }
+
 // Gives each screen its file.
 pub fn deliver(picture: Picture, screens: [Screen], widths: [Pixels]) -> Plan {
   proved require rise_below(widths, picture.width) and all_visits(screens) <= Int.max_value()

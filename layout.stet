@@ -2,7 +2,7 @@
 
 must only panic explicitly
 
-import ./slots { decides, is_in_range, just_fills }
+import ./slots { decides, fills_scaled, is_in_range, just_fills }
 
 // A width or a height. The upper limit is that of a PNG file.
 pub type Pixels = u32 where 1 <= it <= 2_147_483_647
@@ -60,14 +60,12 @@ export fn shown_width(layout: [Rule], screen: Screen) -> u64 {
     just_fills(result, Slot.fixed(screen.width), screen)
   }
 
-  u64(widened_width(layout, screen, no_widening))
+  u64(slot_on(layout, screen).device_width(screen, no_widening))
 }
 
-// The same, for a picture that may be drawn wider than its slot.
-pub fn widened_width(layout: [Rule], screen: Screen, widening: Widening) -> i128 {
+pub fn slot_on(layout: [Rule], screen: Screen) -> Slot {
   rule = layout.first_where(rule => rule.applies_to(screen))
-  slot = rule?.slot else Slot.fixed(screen.width)
-  slot.device_width(screen, widening)
+  rule?.slot else Slot.fixed(screen.width)
 }
 
 fn Rule.applies_to(self, screen: Screen) -> Bool {
@@ -79,8 +77,9 @@ const parts_per_pixel = 10_000
 const units_per_density = 10_000
 
 // The only rounding is in the last step, so a width that's exactly whole is never one too large.
-fn Slot.device_width(self, screen: Screen, widening: Widening) -> i128 {
-  claim if widening == no_widening { just_fills(result, self, screen) }
+pub fn Slot.device_width(self, screen: Screen, widening: Widening) -> i128 {
+  claim result >= 0 and fills_scaled(result, self, screen, widening.times, widening.over)
+  claim result == 0 or not fills_scaled(result - 1, self, screen, widening.times, widening.over)
 
   (parts, columns) = match self {
     :fixed(width) => (Int(width) * parts_per_pixel, 1)

@@ -9,6 +9,11 @@ pub data Dimensions { width: Pixels, height: Pixels }
 // An original's size in pixels, and the rules that lay it out on the page.
 pub data Picture { width: Pixels, height: Pixels, layout: List<Rule> }
 
+// Returns a picture of this size that fills every screen.
+pub fn Dimensions.without_layout(self) -> Picture {
+  Picture { width: @width, height: @height, layout: [] }
+}
+
 // Returns the height that keeps the picture's shape, to the nearest pixel and at least 1.
 pub fn Picture.height_at(self, width: Pixels) -> Pixels {
   require width <= @width

@@ -22,19 +22,24 @@ pub spec fn spans(pixels: Int, screen: Screen, length: Int, shares: Int) -> Bool
   pixels * shares * 10_000 >= length * screen.density.units
 }
 
-// Whether a picture of so many device pixels fills a slot without being stretched.
-pub spec fn fills(pixels: Int, slot: Slot, screen: Screen) -> Bool {
+// Whether a picture of so many device pixels fills a slot without being stretched, if the slot is
+// made `times / over` as wide.
+pub spec fn fills_scaled(pixels: Int, slot: Slot, screen: Screen, times: Int, over: Int) -> Bool {
   match slot {
-    :fixed(width) => spans(pixels, screen, width, 1)
+    :fixed(width) => spans(pixels, screen, width * times, over)
     :fluid(fluid) => {
       // The container is the smaller of two lengths, so spanning a column of either is enough. A
       // percent counts in 10,000ths of the whole.
       share = screen.width * fluid.percent.units - fluid.gaps * 10_000
-      spans(pixels, screen, share, fluid.columns * 10_000)
+      spans(pixels, screen, share * times, fluid.columns * 10_000 * over)
         or (fluid.max_width is some(most)
-          and spans(pixels, screen, most - fluid.gaps, fluid.columns))
+          and spans(pixels, screen, (most - fluid.gaps) * times, fluid.columns * over))
     }
   }
+}
+
+pub spec fn fills(pixels: Int, slot: Slot, screen: Screen) -> Bool {
+  fills_scaled(pixels, slot, screen, 1, 1)
 }
 
 // Whether they fill it, and one pixel fewer wouldn't.

@@ -1,6 +1,6 @@
 // Chooses which widths of each picture to generate, so that visitors waste the fewest pixels.
 
-part proofs/waste
+part proofs/joining, proofs/waste
 
 import ./candidates { Candidate, find_candidates, sum_up }
 import ./delivery { Plan, SharedPlan, UsePlan, deliver }
@@ -12,8 +12,12 @@ import ./rules {
   waste,
 }
 import ./search { best_widths }
+import ./shares {
+  all_fetches, average, bare, fetches, given_visits, is_plan_of, need_in, share, use_fetches,
+  whole_waste,
+}
 import ./sizes { sizes_text }
-import ./usage { Use }
+import ./usage { Use, stands_for }
 
 // Chooses up to `max_versions` widths of a picture, with which the visits in the tally waste the
 // fewest pixels. The original is always published too, and doesn't count as a version.
@@ -100,25 +104,85 @@ export fn plan(picture: Picture, screens: [Screen], max_versions: u32) -> Plan {
 export fn plan_uses(original: Dimensions, uses: [Use], max_versions: u32) -> SharedPlan {
   require visits_fit(uses), "the visits have to add up to less than 2^63"
 
-  picture = Picture { width: original.width, height: original.height, layout: [] }
+  spec chosen = result.widths()
+
+  claim never panics except ["deep recursion"]
+  claim terminates
+
+  // The limit is kept, and nothing is enlarged.
+  claim result.versions.size <= max_versions and rise_below(chosen, original.width)
+  claim every version in result.versions {
+    version.height == bare(original).height_at(version.width) and version.height <= original.height
+  }
+
+  // In each use, a screen gets the smallest version that's wide enough, or else the original.
+  claim result.uses.size == uses.size
+  claim every at, use in uses { is_plan_of(result.uses[at].plan, original, use, chosen) }
+
+  // The waste that's reported is that of these versions.
+  claim result.total_waste == whole_waste(original, uses, chosen) and result.total_waste >= 0
+  claim result.expected_waste == average(result.total_waste, all_fetches(uses))
+
+  // No other widths within the limit waste less, over all the uses together.
+  claim every other: [Pixels] {
+    if other.size <= max_versions and rise_below(other, original.width) {
+      result.total_waste <= whole_waste(original, uses, other)
+    }
+  }
+
+  // No version is needless, and in a tie, the narrowest widths win.
+  claim every other: [Pixels] {
+    if rise_below(other, original.width)
+        and (other.size < chosen.size
+          or (other.size == chosen.size and is_narrower(other, chosen))) {
+      result.total_waste < whole_waste(original, uses, other)
+    }
+  }
+
   tallies = uses.map(use => use.plain_tally(original))
-  whole = plan(picture, tallies.flat_map(tally => tally), max_versions)
+  joined = tallies.flat_map(tally => tally)
+  proof joining_keeps_the_visits(original, uses, tallies)
+  prove every other: [Pixels] {
+    waste(bare(original), joined, other) == whole_waste(original, uses, other)
+  } by {
+    joining_keeps_the_waste(original, uses, tallies, other)
+  }
+
+  whole = plan(original.without_layout(), joined, max_versions)
   widths = whole.versions.map(version => version.width)
+  versions = whole.versions.map(each => Dimensions { width: each.width, height: each.height })
+  prove versions.map(version => version.width) == widths
 
   SharedPlan {
-    versions: whole.versions.map(each => Dimensions { width: each.width, height: each.height }),
+    versions,
     total_waste: whole.total_waste,
     expected_waste: whole.expected_waste,
-    uses: List.filled_by(uses.size, at => UsePlan {
-      plan: deliver(picture, tallies[at], widths),
-      sizes: sizes_text(uses[at].layout, uses[at].widening(original)),
-    }),
+    uses: List.filled_by(uses.size, at => deliver_to(original, uses[at], tallies[at], widths)),
+  }
+}
+
+// Works out what the shared widths mean for one use, from its plain tally.
+fn deliver_to(original: Dimensions, use: Use, tally: [Screen], widths: [Pixels]) -> UsePlan {
+  proved require stands_for(tally, original, use) and all_visits(tally) <= Int.max_value()
+  proved require rise_below(widths, original.width)
+
+  claim is_plan_of(result.plan, original, use, widths)
+
+  proof plain_tally_keeps_the_visits(original, use, tally)
+  proof plain_tally_keeps_the_waste(original, use, tally, widths)
+  UsePlan {
+    plan: deliver(original.without_layout(), tally, widths),
+    sizes: sizes_text(use.layout, use.widening(original)),
   }
 }
 
 fn visits_fit(uses: [Use]) -> Bool {
+  claim result == (given_visits(uses) <= Int.max_value())
+
   var total: i128 = 0
-  for use in uses {
+  for at, use in uses {
+    invariant total == given_visits(uses[..at]) and 0 <= total <= Int.max_value()
+
     total += total_visits(use.screens)
     if total > Int.max_value() { return false }
   }

@@ -1,7 +1,12 @@
 // One of the places where a picture appears, and what its visitors need of the picture.
 
-import ./layout { Pixels, Rule, Screen, Widening, no_widening, widened_width }
+part proofs/covering
+
+import ./layout { Pixels, Rule, Screen, Slot, Widening, no_widening, shown_width, slot_on }
 import ./picture { Dimensions }
+import ./rules { need }
+import ./shares { bare, covers, fetches, just_covers, need_in }
+import ./slots { decides, fills, fills_scaled, is_in_range, spans }
 
 pub type ShapeSide = u32 where 1 <= it <= 10_000
 
@@ -24,17 +29,46 @@ pub fn Use.widening(self, original: Dimensions) -> Widening {
   if times > over { Widening { times, over } } else { no_widening }
 }
 
+// Returns how many device pixels wide the picture is drawn on a screen, rounded up.
+pub fn Use.drawn_width(self, original: Dimensions, screen: Screen) -> i128 {
+  claim every at, rule in @layout {
+    if decides(@layout, at, screen) { just_covers(result, original, @shape, rule.slot, screen) }
+  }
+
+  claim if not @layout.any(rule => is_in_range(rule, screen)) {
+    just_covers(result, original, @shape, Slot.fixed(screen.width), screen)
+  }
+
+  // It's only 0 if the slot has no room at all.
+  claim result >= 0 and (result == 0) == (shown_width(@layout, screen) == 0)
+
+  slot = slot_on(@layout, screen)
+  drawn = slot.device_width(screen, @widening(original))
+  proof widening_covers(self, original, drawn, slot, screen)
+  proof if drawn > 0 { widening_covers(self, original, drawn - 1, slot, screen) }
+  proof widening_covers(self, original, 0, slot, screen)
+  drawn
+}
+
 // Returns a tally that needs the same widths of a picture that just fills the screen, row for row.
 // Such tallies can be joined and planned as one, whatever their uses' layouts were.
 pub fn Use.plain_tally(self, original: Dimensions) -> List<Screen> {
-  widening = @widening(original)
+  claim stands_for(result, original, self)
+
   @screens.map(screen => {
-    // This is rounded up, so it's only 0 if the slot has no room at all.
-    drawn = widened_width(@layout, screen, widening)
+    drawn = @drawn_width(original, screen)
     Screen {
       width: Pixels(drawn.clamp(1, original.width)),
       density: 1,
       visits: if @is_lazy and drawn == 0 { 0 } else { screen.visits },
     }
   })
+}
+
+// Whether each row of a plain tally has the need and the downloads of the use's own.
+pub spec fn stands_for(tally: [Screen], original: Dimensions, use: Use) -> Bool {
+  tally.size == use.screens.size and every row, screen in use.screens {
+    need(bare(original), tally[row]) == need_in(original, use, screen)
+      and tally[row].visits == fetches(use, screen)
+  }
 }
