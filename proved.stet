@@ -1,12 +1,15 @@
 // What follows from the claims on `plan` and `shown_width`.
 
-part proofs/tallies
+part proved_uses, proofs/tallies, proofs/uses
 
-import ./delivery { Plan }
+import ./delivery { Plan, SharedPlan }
 import ./layout { Fluid, Pixels, Rule, Screen, shown_width }
-import ./picture { Picture }
+import ./picture { Dimensions, Picture }
 import ./rules
-import ./srcset { plan }
+import ./shares
+import ./slots
+import ./srcset { plan, plan_uses, visits_fit }
+import ./usage { Shape, Use }
 
 pub proof fn more_versions_never_waste_more(
   picture: Picture,

@@ -54,13 +54,15 @@ pub spec fn all_fetches(uses: [Use]) -> Int { uses.sum(use => use_fetches(use)) 
 
 pub spec fn given_visits(uses: [Use]) -> Int { uses.sum(use => all_visits(use.screens)) }
 
-// The pixels that one use's visits download beyond their needs, if these widths are generated.
+// The pixels that a row's visits download beyond their need, if these widths are generated.
+pub spec fn row_waste(original: Dimensions, use: Use, screen: Screen, widths: [Pixels]) -> Int {
+  needed = need_in(original, use, screen)
+  file = served(widths, original.width, needed)
+  fetches(use, screen) * (area(bare(original), file) - area(bare(original), needed))
+}
+
 pub spec fn share(original: Dimensions, use: Use, widths: [Pixels]) -> Int {
-  use.screens.sum(screen => {
-    needed = need_in(original, use, screen)
-    file = served(widths, original.width, needed)
-    fetches(use, screen) * (area(bare(original), file) - area(bare(original), needed))
-  })
+  use.screens.sum(screen => row_waste(original, use, screen, widths))
 }
 
 pub spec fn whole_waste(original: Dimensions, uses: [Use], widths: [Pixels]) -> Int {

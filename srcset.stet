@@ -176,7 +176,7 @@ fn deliver_to(original: Dimensions, use: Use, tally: [Screen], widths: [Pixels])
   }
 }
 
-fn visits_fit(uses: [Use]) -> Bool {
+pub fn visits_fit(uses: [Use]) -> Bool {
   claim result == (given_visits(uses) <= Int.max_value())
 
   var total: i128 = 0
