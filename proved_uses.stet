@@ -166,7 +166,6 @@ pub proof fn one_plain_use_gets_the_plan_of_its_picture(
 
   if plan(picture, use.screens, limit) returns alone
       and plan_uses(original, [use], limit) returns made {
-    prove made.total_waste == alone.total_waste and made.widths().size == alone.widths().size
     one_is_narrower(made.widths(), alone.widths())
   }
 }

@@ -29,6 +29,7 @@ proof fn filling_scales(pixels: Int, slot: Slot, screen: Screen, times: Int, ove
   claim if times <= over and plain { scaled }
   claim if pixels == 0 { plain == scaled }
 
+  // A slot is filled by spanning one of these lengths.
   match slot {
     :fixed(width) => spanning_scales(pixels, screen, width, 1, times, over)
     :fluid(fluid) => {

@@ -46,6 +46,7 @@ proof fn splitting_keeps_the_share(
   claim shares.share(original, use, widths)
     == shares.share(original, first, widths) + shares.share(original, second, widths)
 
+  // Each part's rows waste what they did in the whole.
   like_uses_waste_the_same(original, use, first, widths)
   like_uses_waste_the_same(original, use, second, widths)
 }
@@ -55,10 +56,6 @@ proof fn like_uses_waste_the_same(original: Dimensions, use: Use, like: Use, wid
 
   claim shares.share(original, like, widths)
     == like.screens.sum(screen => shares.row_waste(original, use, screen, widths))
-
-  prove every screen in like.screens {
-    shares.need_in(original, like, screen) == shares.need_in(original, use, screen)
-  }
 }
 
 proof fn a_plain_use_wastes_the_same(
@@ -91,8 +88,4 @@ proof fn a_row_gets_a_file(
   claim every version in made.versions {
     if version.screens.has(row) { version.width >= use.drawn_width(original, use.screens[row]) }
   }
-
-  width = rules.served(widths, original.width, shares.need_in(original, use, use.screens[row]))
-  prove every version in made.versions { version.screens.has(row) == (version.width == width) }
-  prove made.original.screens.has(row) == (width == original.width)
 }
