@@ -27,8 +27,8 @@ None.
 - If several plans waste the same, the one with the fewest versions wins, and then the one whose
   narrowest version is narrowest, and so on up. The order of the tally or of the uses doesn't
   matter, and nor does splitting a tally between two like uses.
-- A row with no visits gets a file, but doesn't affect the choice. Repeated rows add up. A tally with
-  no visits at all, or an empty list of uses, gives no versions and no waste.
+- A row with no visits gets a file, but doesn't affect the choice. Repeated rows add up. A tally
+  with no visits at all, or an empty list of uses, gives no versions and no waste.
 - A height that falls on a half is rounded up.
 - A rule's range includes both its ends, and `min_screen` can't be above `max_screen`.
 - A density or a percent counts exactly as it's given, so rounding one can move a need by a pixel. A

@@ -5,6 +5,8 @@ the fewest pixels that they don't need. It's written in Stet and called from Rus
 
 Give `plan` a picture's size and layout, a tally of your visitors' screens, and a limit on versions.
 It returns the sizes to generate, the screens that each serves, and the waste. You resize the files.
+For a picture that appears in several places, `plan_uses` chooses one set of versions for them all,
+and writes each place's `sizes` attribute.
 
 ## Using it
 Build the crate, and add `stet_srcset = { path = "dist/rust" }`, by its path from your own crate, to
@@ -39,6 +41,39 @@ fn main() -> Result<(), Box<dyn std::error::Error>> {
 1170x780 for screens [0, 1]
 26496 pixels wasted per visit
 ```
+Here one photo is both a hero and a square card:
+```rust
+use stet_srcset::{plan_uses, Dimensions, Rule, Screen, Shape, Slot, Use};
+
+fn main() -> Result<(), Box<dyn std::error::Error>> {
+    let screens = vec![
+        Screen { width: 390, density: "3".parse()?, visits: 500 },
+        Screen { width: 1920, density: "1".parse()?, visits: 300 },
+    ];
+    let hero = Use::with_defaults(vec![], screens.clone());
+    let card = Use {
+        layout: vec![Rule::with_defaults(Slot::Fixed(400))],
+        screens,
+        shape: Some(Shape { across: 1, down: 1 }),
+        is_lazy: true,
+    };
+
+    let shared = plan_uses(&Dimensions { width: 3000, height: 2000 }, &[hero, card], 2)?;
+    for version in &shared.versions {
+        println!("generate {}x{}", version.width, version.height);
+    }
+    for part in &shared.uses {
+        println!("sizes=\"{}\" wastes {} per visit", part.sizes, part.plan.expected_waste);
+    }
+    Ok(())
+}
+```
+```text
+generate 1170x780
+generate 1920x1280
+sizes="100vw" wastes 0 per visit
+sizes="calc(400px * 3 / 2)" wastes 438225 per visit
+```
 hosts/rust is a small site builder that reads its tally from a file:
 
     cargo run --manifest-path hosts/rust/Cargo.toml -- hosts/rust/screens.csv 3
@@ -53,13 +88,27 @@ hosts/rust is a small site builder that reads its tally from a file:
 - **Waste** is the pixels (width times height) of the file that a screen gets, less those of a file
   of just the width that it needs. `total_waste` adds that up over every visit, and
   `expected_waste` is the average, rounded up.
+- **A use** is one place where a picture appears, with its own layout and tally. Each use's `plan`
+  lists every shared version and the original, with the rows of its tally that each serves. Its
+  waste is that use's share, averaged over its own visits. A higher limit never raises the whole
+  picture's waste, though one use's share may rise.
+- **A shape,** such as 16:9, makes a use's slot a box that the picture covers, as with `object-fit:
+  cover`. The picture is drawn at the slot's width times (down / across) times (original width /
+  original height), or at the slot's width if that's more. Versions keep the original's shape.
+- **A lazy use** isn't fetched where its slot's width is exactly 0, so those visits don't count.
+  Give its `img` `loading="lazy"`, and hide it there.
+- **`sizes`** goes into the attribute as it stands. On any whole screen width it gives exactly the
+  drawn width, by CSS's `calc`, `min` and `max`. A zoomed window can have a width such as 767.5,
+  which is in neither a rule that ends at 767 nor one that starts at 768, so it would get the last
+  entry. To avoid that, let the later rule overlap the earlier one.
 - **Bad input,** such as a width or a density of 0, is an `InvalidArgument` error that names the
-  broken rule. NOTES.md has the ranges.
+  broken rule and its place, such as `uses[1].screens[2]`. NOTES.md has the ranges.
 
 With a handful of versions, a picture takes about 2 ms for a tally of 5,000 rows, and a tenth of a
 second for a million. The search's time grows with the number of different needed widths times the
-limit, and its memory with that number times the limit's square root. Choosing 7,700 of 8,000
-widths takes 5 seconds and 25 MB.
+limit, and its memory with that number times the limit's square root. Choosing 7,700 of 8,000 widths
+takes 5 seconds and 25 MB. `plan_uses` takes a quarter of a second for a million rows in ten uses.
+Its answer grows with the uses times the versions, so 1,000 uses of 7,700 versions take 600 MB.
 
 ## What's proved
 For every layout and screen that `shown_width` accepts:
@@ -85,13 +134,35 @@ most the original's:
 - It ends, and no sum overflows and no index is out of range. It could still run out of memory or
   stack, though its one recursion halves its range each time.
 
-The claims state the layout formula and the meaning of waste in their own terms, in slots.stet and
-rules.stet. Nothing checks those against a real browser.
+For every input that `plan_uses` accepts:
+- A screen needs the fewest device pixels that cover its slot, and its box if the use has a shape,
+  but at least 1 and at most the original's width. In a lazy use, a row counts as having no visits
+  just where its slot has no room.
+- It keeps to the limit. Each version is narrower than the original and no taller, and has its
+  height by the same rule as in `plan`.
+- In every use, each row gets the smallest version that's wide enough, or the original if none is.
+  That a file's rows are listed once each and in order is only tested.
+- Each use's share and average are those of the returned versions, and the shares add up to the
+  total. The expected waste is the total's average over the visits that count, rounded up.
+- No other set of widths below the original's and within the limit wastes less over all the uses
+  together. No version is needless, and ties go as in `plan`.
+- Reordering the uses, or dividing a use's rows between two like uses, changes neither the widths
+  nor the whole waste. Dividing one row's visits between them is only tested.
+- Allowing more versions never increases the whole picture's total or expected waste.
+- One use with no shape that isn't lazy gets the widths and the waste that `plan` gives.
+- It ends, and no sum overflows and no index is out of range, though as with `plan` it could run out
+  of memory or stack.
+
+The claims state the layout formula and the meaning of waste in their own terms, in slots.stet,
+rules.stet and shares.stet. Nothing checks those against a real browser.
 
 ## What's checked at run time
 The ranges in NOTES.md are checked on every call, and the proofs start from input that has passed.
 
 ## What's only tested
+- That a use's `sizes` is valid, and gives the width that its plan assumed. A strict reader in
+  tests/browser.tests works it out in exact fractions, for generated layouts and shapes. No real
+  browser has read it.
 - That bad input is refused with the right message, and that the ends of each range are accepted.
 - That values pass unchanged between Rust and Stet, and the sample site builder.
 - That a million rows can be planned, and that limits of every size stay within 16 MB on 3,000
@@ -99,15 +170,17 @@ The ranges in NOTES.md are checked on every call, and the proofs start from inpu
 
 As a second opinion on the claims, widths are compared with a model in exact fractions, and plans
 with slow searches of every width, in Stet and in Rust, with and without layout rules.
+Shared plans are compared with a slow search in Stet.
 
 ## Where things are
 | File | What it has |
 |-|-|
-| srcset.stet | `plan`, and its claims |
+| srcset.stet | `plan` and `plan_uses`, and their claims |
 | layout.stet, picture.stet | How wide a picture appears, and its size when it's scaled |
+| usage.stet, sizes.stet | What one use's visitors need, and its `sizes` text |
 | candidates.stet, search.stet | The widths worth generating, and the best choice of them |
 | delivery.stet | Each screen's file, and the waste |
-| slots.stet, rules.stet, downloads.stet | The claims' terms |
-| proved.stet, proofs/ | What follows from the claims, and the proofs |
-| tests/ | The slow models, and tests of tallies at real sizes |
+| slots.stet, rules.stet, shares.stet, downloads.stet | The claims' terms |
+| proved.stet, proved_uses.stet, proofs/ | What follows from the claims, and the proofs |
+| tests/ | Worked examples, the slow models, and tests of tallies at real sizes |
 | hosts/rust, test/hosts.sh | The Rust caller, and the script that runs its tests |
