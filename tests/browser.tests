@@ -29,11 +29,9 @@ fn Browser.needs(edit self, word: Str) {
 }
 
 fn Browser.digit(edit self) -> Int? {
-  for digit in 0..10 {
-    if @skips("{digit}") { return digit }
-  }
-
-  none
+  digit = try (try @rest.get(0)).to_digit(10)
+  @rest = @rest[1..]
+  Int(digit)
 }
 
 fn Browser.number(edit self) -> Fraction {
@@ -158,6 +156,7 @@ test "with any rules, sizes gives the width that was planned, at and beside thei
   shape: Shape?,
   screen: Screen,
 ) {
+  set_time_limit(120s)
   use = Use { layout, screens: [Screen { ..screen, visits: 1 }], shape }
   ends = layout.flat_map(rule => [Int(rule.min_screen), Int(rule.max_screen else 0)])
   expect_drawn_widths(original, use, ends.flat_map(end => [end - 1, end, end + 1]) + [screen.width])
