@@ -1,17 +1,27 @@
 # Notes
 
 ## Open questions
-None.
+- What should a picture get when a required width is wider than its original? The ticket makes each
+  required width a version, but SPEC.md enlarges nothing, and one list serves a whole site. So that
+  width gets no version and uses none of the limit, and the picture isn't refused. A site that must
+  have that exact width has to enlarge the original itself.
+- Should a required width that's exactly the original's be listed as a version? It's treated as
+  above, since the original is already published at that width, every version is narrower than the
+  original, and a `srcset` can't list one width twice.
 
 ## Rules that must always hold
 1. No picture is enlarged beyond its original, in width or in height.
 2. In every use, every listed screen gets exactly one file: the smallest chosen version that's wide
    enough, or the original if none is.
 3. A picture never gets more versions than the limit, however many uses it has.
-4. No other choice of widths within the limit wastes fewer pixels, over all the uses together.
-5. The reported waste is what the listed visitors really download beyond what they need.
+4. No other choice of widths that has the required ones (see 8), and is within the limit, wastes
+   fewer pixels, over all the uses together.
+5. The reported waste, and each use's share of it, is what the listed visitors really download
+   beyond what they need.
 6. Allowing one more version never increases the whole picture's waste. One use's share may rise.
 7. A use's `sizes` gives the very width that its plan assumed.
+8. Each required width below the original's is one of the versions, even if no visit needs it, and
+   counts toward the limit.
 
 ## Other rules that a user would notice
 - A screen that shows the picture wider than the original needs just the original, and wastes
@@ -22,13 +32,16 @@ None.
 - A shape never makes a picture narrower than its slot. Where it makes it wider, the need is worked
   out exactly and rounded up once, and the pixels that are cropped aren't waste.
 - Every visit of every use is a download of its own, even if two uses are on one page.
-- A version is only generated if it lowers the waste, so there may be fewer than the limit. A limit
-  of 0 is allowed, and gives every screen the original. The limit has no cap.
-- If several plans waste the same, the one with the fewest versions wins, and then the one whose
-  narrowest version is narrowest, and so on up. The order of the tally or of the uses doesn't
-  matter, and nor does splitting a tally between two like uses.
+- A version that isn't required is only generated if it lowers the waste, so there may be fewer than
+  the limit. A limit of 0 is allowed, and gives every screen the original. The limit has no cap.
+- If several plans with the required widths waste the same, the one with the fewest versions wins,
+  and then the one whose narrowest version is narrowest, and so on up. The order of the tally or of
+  the uses doesn't matter, and nor does splitting a tally between two like uses.
+- The order of the required widths doesn't matter, and a repeated one counts once. A list with more
+  different widths than the limit is refused. That count includes those that are too wide for the
+  picture, so a site's list is refused for all its pictures or for none.
 - A row with no visits gets a file, but doesn't affect the choice. Repeated rows add up. A tally
-  with no visits at all, or an empty list of uses, gives no versions and no waste.
+  with no visits at all, or an empty list of uses, gives only the required versions, and no waste.
 - A height that falls on a half is rounded up.
 - A rule's range includes both its ends, and `min_screen` can't be above `max_screen`.
 - A density or a percent counts exactly as it's given, so rounding one can move a need by a pixel. A
@@ -39,4 +52,5 @@ None.
   browser reports to four. A percent is from 0 to 10,000, with up to two places. There's at least
   one column. A shape's sides are from 1 to 10,000. The visits of all the uses add up to less than
   2^63, counting those that a lazy use hides.
-- One bad row, rule or shape refuses the whole call, and the error says where it is.
+- One bad row, rule or shape, or a required width of 0, refuses the whole call, and the error says
+  where it is.
