@@ -14,7 +14,13 @@ pub type Count = Int where it >= 0
 pub data Candidate {
   width: u32,
   area: Count,
-  visits: Count,  // All the visits that it's wide enough for.
+  visits: Count,            // All the visits that it's wide enough for.
+  required_below: u32 = 0,  // The widest required width that's narrower than it, or 0 if none is.
+}
+
+// Whether `narrower` can be the file just below `wider`, with no required width left out between.
+pub fn may_adjoin(narrower: Candidate, wider: Candidate) -> Bool {
+  narrower.width >= wider.required_below
 }
 
 // So many visits need exactly this width.

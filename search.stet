@@ -4,7 +4,7 @@
 
 part proofs/rows, proofs/table, proofs/ties
 
-import ./candidates { Candidate, are_in_order, never_shrink }
+import ./candidates { Candidate, are_in_order, may_adjoin, never_shrink }
 import ./downloads { are_candidates, between, download_with, download_within, lead_up_to, reached }
 import ./layout { Pixels }
 import ./rules { is_narrower, rise_below }
@@ -13,14 +13,18 @@ import ./rules { is_narrower, rise_below }
 // for. A table has a row for each number of wider versions that may be added, starting from none.
 type Row = List<i128>
 
+// A row's entry where too few versions are left for the required widths. It's more than any real
+// download, which is of fewer than 2^63 files with at most 2^62 pixels each.
+const out_of_reach: i128 = 1 << 125
+
 // The row of the table that allows `spare` more versions.
 data KeptRow { spare: Size, row: Row }
 
 // The best candidate to choose after some other, and what's then downloaded.
 data Choice { next: Size, download: i128 }
 
-// Returns the best widths, at most `limit` of them, in ascending order. The original is wide
-// enough for every visit.
+// Returns the best widths that leave out no required one, at most `limit` of them, in ascending
+// order. The original is wide enough for every visit.
 pub fn best_widths(candidates: [Candidate], original: Candidate, limit: Size) -> List<Pixels> {
   proved require lead_up_to(candidates, original)
 
@@ -124,7 +128,9 @@ fn row_for(
 
   var nearest = kept.pop() else KeptRow {
     spare: 0,
-    row: candidates.map(candidate => download_between(candidate, original)),
+    row: candidates.map(last => {
+      if may_adjoin(last, original) { download_between(last, original) } else { out_of_reach }
+    }),
   }
 
   while nearest.spare < spare {
@@ -198,7 +204,8 @@ fn fill(
 }
 
 // Tries each candidate from `low` to `high` as the next one after `at`, with `row` for the visits
-// that are left. Choosing `at` itself leaves a version unused. In a tie, the narrowest wins.
+// that are left, but doesn't go past a required width. Choosing `at` itself leaves a version
+// unused. In a tie, the narrowest wins.
 fn best_choice(candidates: [Candidate], row: [i128], at: Size, low: Size, high: Size) -> Choice {
   proved require at <= low <= high < candidates.size == row.size and has_room(row)
 
@@ -212,6 +219,8 @@ fn best_choice(candidates: [Candidate], row: [i128], at: Size, low: Size, high: 
   }
 
   for next in low + 1..high + 1 {
+    if not may_adjoin(candidates[at], candidates[next]) { break }
+
     download = download_between(candidates[at], candidates[next]) + row[next]
     if download < best.download { best = Choice { next, download } }
   }
