@@ -1,12 +1,12 @@
 // Boils a tally down to the widths that are worth generating.
 //
 // A version only has to be as wide as the widest need that it serves, so the best widths are always
-// among those that some visitor needs exactly.
+// among those that some visitor needs exactly, and those that the site requires.
 
 import ./downloads { last_within }
 import ./layout { Pixels, Screen }
 import ./picture { Picture }
-import ./rules { all_visits, area, visits_within }
+import ./rules { all_visits, area, rise_below, visits_within }
 
 pub type Count = Int where it >= 0
 
@@ -24,7 +24,7 @@ pub fn may_adjoin(narrower: Candidate, wider: Candidate) -> Bool {
 }
 
 // So many visits need exactly this width.
-data Need { width: Pixels, visits: u64 }
+data Need { width: Pixels, visits: u64, is_required: Bool = false }
 
 // Whether the candidates begin with width 0, and then rise without reaching `top`.
 pub spec fn are_in_order(candidates: [Candidate], top: Int) -> Bool {
@@ -63,16 +63,17 @@ spec fn needs_within(needs: [Need], width: Int) -> Int {
   needs.sum(need => if need.width <= width { Int(need.visits) } else { 0 })
 }
 
-// Returns each width below the original's that some visit needs, in ascending order. Before them
-// comes an entry of width 0, which stands for having chosen nothing yet.
-pub fn find_candidates(picture: Picture, screens: [Screen]) -> List<Candidate> {
-  proved require all_visits(screens) <= Int.max_value()
+// Returns each width below the original's that's required or that some visit needs, in ascending
+// order. Before them comes an entry of width 0, which stands for having chosen nothing yet.
+pub fn find_candidates(picture: Picture, screens: [Screen], required: [Pixels]) -> List<Candidate> {
+  proved require all_visits(screens) <= Int.max_value() and rise_below(required, picture.width)
 
   claim sum_up(result, picture, screens) and always_grow(result)
   claim every candidate in result { candidate.visits <= all_visits(screens) }
 
   var needs =
     screens.map(screen => Need { width: picture.needed_width(screen), visits: screen.visits })
+  needs.append(required.map(width => Need { width, visits: 0, is_required: true }))
   prove needs.sum(need => need.visits) == all_visits(screens)
 
   needs.sort_by_int(need => need.width)
@@ -91,16 +92,27 @@ pub fn find_candidates(picture: Picture, screens: [Screen]) -> List<Candidate> {
 
     invariant every i in at..needs.size { candidates[candidates.size - 1].width <= needs[i].width }
 
-    if need.visits == 0 or need.width == picture.width { continue }
+    if (need.visits == 0 and not need.is_required) or need.width == picture.width { continue }
 
     spec before = candidates
     last = candidates[candidates.size - 1]
     proof rules.area_grows(picture, last.width, need.width)
     if last.width == need.width { _ = candidates.pop() }
-    visits = last.visits + Int(need.visits)
-    candidates.push(Candidate { width: need.width, area: picture.area_at(need.width), visits })
+    candidates.push(Candidate {
+      width: need.width,
+      area: picture.area_at(need.width),
+      visits: last.visits + Int(need.visits),
+      required_below: widest_below(required, need.width),
+    })
+
     prove last_within(before, need.width) == before.size - 1
   }
 
   candidates
+}
+
+// Returns the last of some ascending widths that's below `top`, or 0 if none is.
+pub fn widest_below(widths: [Pixels], top: Pixels) -> u32 {
+  count = widths.partition_point(width => width < top)
+  if count == 0 { 0 } else { widths[count - 1] }
 }

@@ -7,7 +7,7 @@ test "screens that need the same width share a candidate, which counts the narro
     Screen { width: 10, density: 1, visits: 2 },
     Screen { width: 20, density: 2, visits: 4 },
   ]
-  expect find_candidates(square, screens) == [
+  expect find_candidates(square, screens, []) == [
     nothing_yet,
     Candidate { width: 10, area: 100, visits: 2 },
     Candidate { width: 40, area: 1600, visits: 7 },
@@ -20,5 +20,20 @@ test "a screen with no visits, or one that needs the original, adds no candidate
     Screen { width: 100, density: 1, visits: 5 },
     Screen { width: 90, density: 2, visits: 5 },
   ]
-  expect find_candidates(square, screens) == [nothing_yet]
+  expect find_candidates(square, screens, []) == [nothing_yet]
+}
+
+test "a required width is one candidate, whether or not a screen needs it" {
+  screens = [
+    Screen { width: 40, density: 1, visits: 1 },
+    Screen { width: 10, density: 1, visits: 2 },
+    Screen { width: 20, density: 1, visits: 0 },
+  ]
+  expect find_candidates(square, screens, [10, 20, 50]) == [
+    nothing_yet,
+    Candidate { width: 10, area: 100, visits: 2 },
+    Candidate { width: 20, area: 400, visits: 2, required_below: 10 },
+    Candidate { width: 40, area: 1600, visits: 3, required_below: 20 },
+    Candidate { width: 50, area: 2500, visits: 3, required_below: 20 },
+  ]
 }

@@ -77,7 +77,7 @@ export fn plan(picture: Picture, screens: [Screen], max_versions: u32) -> Plan {
     visits: Int(total_visits(screens)),
   }
 
-  candidates = find_candidates(picture, screens)
+  candidates = find_candidates(picture, screens, [])
   prove every candidate in candidates { candidate.area < original.area } by {
     rules.area_grows(picture, candidate.width, picture.width)
   }
