@@ -2,6 +2,7 @@
 
 import ./layout { Pixels, Screen, shown_width }
 import ./picture { Picture }
+import ./required { RequiredWidth }
 
 // The width in pixels that a screen can make use of.
 pub spec fn need(picture: Picture, screen: Screen) -> Int {
@@ -19,6 +20,18 @@ pub spec fn area(picture: Picture, width: Int) -> Int {
 pub spec fn rise_below(widths: [Pixels], top: Int) -> Bool {
   every j in 0..widths.size {
     widths[j] < top and every i in 0..j { widths[i] < widths[j] }
+  }
+}
+
+// Whether each of the required widths is among these.
+pub spec fn include(widths: [Pixels], required: [Pixels]) -> Bool {
+  every width in required { widths.has(width) }
+}
+
+// The same for a site's list as it's given, of which only the widths below `top` apply.
+pub spec fn include_below(widths: [Pixels], required: [RequiredWidth], top: Int) -> Bool {
+  every wanted in required {
+    wanted >= top or any width in widths { width == wanted }
   }
 }
 

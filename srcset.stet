@@ -2,14 +2,15 @@
 
 part proofs/joining, proofs/waste
 
-import ./candidates { Candidate, find_candidates, sum_up }
+import ./candidates { Candidate, find_candidates, sum_up, widest_below }
 import ./delivery { Plan, SharedPlan, UsePlan, deliver }
 import ./downloads { are_candidates, between, download_with, download_within, reached, widest }
 import ./layout { Pixels, Screen }
 import ./picture { Dimensions, Picture }
+import ./required { RequiredWidth, different_widths, required_versions }
 import ./rules {
-  all_visits, area, audience, expected_waste, is_narrower, need, rise_below, served, visits_within,
-  waste,
+  all_visits, area, audience, expected_waste, include, include_below, is_narrower, need, rise_below,
+  served, visits_within, waste,
 }
 import ./search { best_widths }
 import ./shares {
@@ -71,18 +72,48 @@ export fn plan(picture: Picture, screens: [Screen], max_versions: u32) -> Plan {
     }
   }
 
+  deliver(picture, screens, choose_widths(picture, screens, max_versions, []))
+}
+
+// Returns the widths that waste the least, of those that have the required ones.
+fn choose_widths(
+  picture: Picture,
+  screens: [Screen],
+  limit: u32,
+  required: [Pixels],
+) -> List<Pixels> {
+  proved require all_visits(screens) <= Int.max_value()
+  proved require required.size <= limit and rise_below(required, picture.width)
+
+  claim result.size <= limit and rise_below(result, picture.width) and include(result, required)
+  claim every other: [Pixels] {
+    if other.size <= limit and rise_below(other, picture.width) and include(other, required) {
+      waste(picture, screens, result) <= waste(picture, screens, other)
+    }
+  }
+
+  claim every other: [Pixels] {
+    if rise_below(other, picture.width)
+        and include(other, required)
+        and (other.size < result.size
+          or (other.size == result.size and is_narrower(other, result))) {
+      waste(picture, screens, result) < waste(picture, screens, other)
+    }
+  }
+
   original = Candidate {
     width: picture.width,
     area: picture.area_at(picture.width),
     visits: Int(total_visits(screens)),
+    required_below: widest_below(required, picture.width),
   }
 
-  candidates = find_candidates(picture, screens, [])
+  candidates = find_candidates(picture, screens, required)
   prove every candidate in candidates { candidate.area < original.area } by {
     rules.area_grows(picture, candidate.width, picture.width)
   }
 
-  chosen = best_widths(candidates, original, max_versions)
+  chosen = best_widths(candidates, original, limit)
   prove every other: [Pixels] {
     if rise_below(other, picture.width) {
       download_with(candidates, original, other) - download_with(candidates, original, chosen)
@@ -95,7 +126,7 @@ export fn plan(picture: Picture, screens: [Screen], max_versions: u32) -> Plan {
     }
   }
 
-  deliver(picture, screens, chosen)
+  chosen
 }
 
 // Chooses up to `max_versions` widths of a picture for all the places where it appears, with which
@@ -139,6 +170,63 @@ export fn plan_uses(original: Dimensions, uses: [Use], max_versions: u32) -> Sha
     }
   }
 
+  plan_uses_requiring(original, uses, max_versions, [])
+}
+
+// The same as `plan_uses`, but each required width is one of the versions, and the others are
+// chosen around them. The list may be in any order, and may have repeats. A width at or above the
+// original's gets no version and uses none of the limit, since the original stands in for it.
+export fn plan_uses_requiring(
+  original: Dimensions,
+  uses: [Use],
+  max_versions: u32,
+  required: [RequiredWidth],
+) -> SharedPlan {
+  require visits_fit(uses), "the visits have to add up to less than 2^63"
+  require different_widths(required).size <= max_versions,
+    "there are more different required widths than the limit on versions"
+
+  spec chosen = result.widths()
+
+  claim never panics except ["deep recursion"]
+  claim terminates
+
+  // The limit is kept, and nothing is enlarged.
+  claim result.versions.size <= max_versions and rise_below(chosen, original.width)
+  claim every version in result.versions {
+    version.height == bare(original).height_at(version.width) and version.height <= original.height
+  }
+
+  // Each required width below the original's is a version.
+  claim include_below(chosen, required, original.width)
+
+  // In each use, a screen gets the smallest version that's wide enough, or else the original.
+  claim result.uses.size == uses.size
+  claim every at, use in uses { is_plan_of(result.uses[at].plan, original, use, chosen) }
+
+  // The waste that's reported is that of these versions.
+  claim result.total_waste == whole_waste(original, uses, chosen) and result.total_waste >= 0
+  claim result.expected_waste == average(result.total_waste, all_fetches(uses))
+
+  // No other widths that have those, and are within the limit, waste less over all the uses.
+  claim every other: [Pixels] {
+    if other.size <= max_versions
+        and rise_below(other, original.width)
+        and include_below(other, required, original.width) {
+      result.total_waste <= whole_waste(original, uses, other)
+    }
+  }
+
+  // No other version is needless, and in a tie, the narrowest widths win.
+  claim every other: [Pixels] {
+    if rise_below(other, original.width)
+        and include_below(other, required, original.width)
+        and (other.size < chosen.size
+          or (other.size == chosen.size and is_narrower(other, chosen))) {
+      result.total_waste < whole_waste(original, uses, other)
+    }
+  }
+
   tallies = uses.map(use => use.plain_tally(original))
   joined = tallies.flat_map(tally => tally)
   proof joining_keeps_the_visits(original, uses, tallies)
@@ -148,8 +236,9 @@ export fn plan_uses(original: Dimensions, uses: [Use], max_versions: u32) -> Sha
     joining_keeps_the_waste(original, uses, tallies, other)
   }
 
-  whole = plan(original.without_layout(), joined, max_versions)
-  widths = whole.versions.map(version => version.width)
+  picture = original.without_layout()
+  widths = choose_widths(picture, joined, max_versions, required_versions(required, original.width))
+  whole = deliver(picture, joined, widths)
   versions = whole.versions.map(each => Dimensions { width: each.width, height: each.height })
   prove versions.map(version => version.width) == widths
 

@@ -3,7 +3,7 @@
 import ../delivery { SharedPlan }
 import ../layout { Density, Fluid, Pixels, Rule, Screen }
 import ../picture { Dimensions }
-import ../srcset { plan_uses }
+import ../srcset { plan_uses, plan_uses_requiring }
 import ../usage { Shape, Use }
 
 const photo = Dimensions { width: 3000, height: 2000 }
@@ -131,4 +131,78 @@ test "gaps that leave no room hide a lazy use, but any part of a pixel shows it"
 test "a shape that doesn't widen the picture leaves its sizes as the screen's width" {
   shape = each(Shape { across: 3, down: 2 }, Shape { across: 16, down: 9 })
   expect plan_uses(photo, [Use { ..hero, shape }], 1).uses[0].sizes == "100vw"
+}
+
+test "an empty list of required widths changes nothing" {
+  made = plan_uses_requiring(photo, [hero], 2, [])
+  expect made.files() == ["1170x780", "1920x1280"] and made.total_waste == 0
+  expect made == plan_uses(photo, [hero], 2)
+}
+
+test "a required width serves screens in place of one that's a little narrower" {
+  made = plan_uses_requiring(photo, [hero], 2, [1200])
+  expect made.files() == ["1200x800", "1920x1280"] and made.rows(0) == [[0], [1], []]
+  expect made.total_waste == 23_700_000 and made.expected_waste == 29_625
+}
+
+test "a required width counts toward the limit" {
+  made = plan_uses_requiring(photo, [hero], 1, [1200])
+  expect made.files() == ["1200x800"] and made.rows(0) == [[0], [1]]
+  expect made.total_waste == 1_086_420_000 and made.expected_waste == 1_358_025
+}
+
+test "a required width is generated even if it serves no screen" {
+  made = plan_uses_requiring(photo, [hero], each(3, 9), [1200])
+  expect made.files() == ["1170x780", "1200x800", "1920x1280"]
+  expect made.rows(0) == [[0], [], [1], []] and made.total_waste == 0
+}
+
+test "the other versions are chosen around a required width, for all the uses together" {
+  two = plan_uses_requiring(photo, [hero, card], 2, [2000])
+  expect two.files() == ["1200x800", "2000x1333"]
+  expect two.total_waste == 171_540_000 and two.expected_waste == 155_946
+  expect two.shares() == [86_220_000, 85_320_000]
+  expect two.uses.map(use => use.sizes) == ["100vw", "400px"]
+
+  three = plan_uses_requiring(photo, [hero, card], 3, [2000])
+  expect three.files() == ["400x267", "1200x800", "2000x1333"]
+  expect three.total_waste == 86_220_000 and three.shares() == [86_220_000, 0]
+}
+
+test "required widths may come in any order, and a repeated one counts once" {
+  two = plan_uses_requiring(photo, [hero, card], 2, [1920, 600, 1920])
+  expect two.files() == ["600x400", "1920x1280"] and two.total_waste == 1_085_340_000
+
+  three = plan_uses_requiring(photo, [hero, card], 3, [1920, 600, 1920])
+  expect three.files() == ["600x400", "1200x800", "1920x1280"]
+  expect three.total_waste == 37_020_000 and three.expected_waste == 33_655
+}
+
+test "a required width is that of the file, whatever a use's shape needs" {
+  thumbnail = Use {
+    layout: [Rule { slot: :fixed(0), max_screen: 767 }, Rule { slot: :fixed(400) }],
+    screens: [row(390, 3, 9000), row(1920, 1, 200)],
+    shape: Shape { across: 1, down: 1 },
+    is_lazy: true,
+  }
+
+  one = plan_uses_requiring(photo, [thumbnail], 1, [400])
+  expect one.files() == ["400x267"] and one.rows(0) == [[0], [1]]
+  expect one.total_waste == 1_152_000_000 and one.expected_waste == 5_760_000
+
+  two = plan_uses_requiring(photo, [thumbnail], 2, [400])
+  expect two.files() == ["400x267", "600x400"] and two.rows(0) == [[0], [1], []]
+  expect two.total_waste == 0
+}
+
+test "a picture with no uses still gets the required widths" {
+  made = plan_uses_requiring(photo, [], 3, [1200, 1])
+  expect made.files() == ["1x1", "1200x800"]
+  expect made.total_waste == 0 and made.expected_waste == 0
+}
+
+test "a required width at or above the original's gets no version, and uses none of the limit" {
+  made = plan_uses_requiring(photo, [hero], 2, [each(3000, 3001, u32.max_value()), 1200])
+  expect made.files() == ["1200x800", "1920x1280"] and made.total_waste == 23_700_000
+  expect plan_uses_requiring(photo, [hero], 2, [2999, 1200]).files() == ["1200x800", "2999x1999"]
 }

@@ -1,7 +1,7 @@
 //! Tests the library as a Rust program sees it.
 use std::fmt::Debug;
 use stet_srcset::stet::{CallError, ErrorKind};
-use stet_srcset::{plan, plan_uses, shown_width};
+use stet_srcset::{plan, plan_uses, plan_uses_requiring, shown_width};
 use stet_srcset::{Dimensions, Fluid, Picture, Rule, Screen, Shape, Slot, Use};
 
 const PHOTO: Dimensions = Dimensions { width: 3000, height: 2000 };
@@ -195,4 +195,36 @@ fn visits_that_a_lazy_use_hides_still_have_to_fit() {
     };
     assert_refused(plan_uses(&PHOTO, &[hidden(1 << 63)], 1), "the visits have to add up");
     assert!(plan_uses(&PHOTO, &[hidden(1 << 62)], 1).unwrap().versions.is_empty());
+}
+
+/// Returns the widths of a hero's versions.
+fn widths_requiring(required: &[u32], limit: u32) -> Result<Vec<u32>, CallError> {
+    let hero = full_width(&[screen(390, "3", 500), screen(1920, "1", 300)]);
+    let made = plan_uses_requiring(&PHOTO, &[hero], limit, required)?;
+    Ok(made.versions.iter().map(|file| file.width).collect())
+}
+
+#[test]
+fn a_required_width_of_0_is_refused_by_its_position() {
+    assert_refused(widths_requiring(&[600, 0], 3), "required[1]: a required width can't be 0");
+    assert_eq!(widths_requiring(&[u32::MAX, 1], 3).unwrap(), [1, 1170, 1920]);
+}
+
+#[test]
+fn more_different_required_widths_than_the_limit_are_refused() {
+    let too_many = "more different required widths than the limit";
+    assert_refused(widths_requiring(&[600, 1200], 1), too_many);
+    assert_refused(widths_requiring(&[600], 0), too_many);
+    assert_eq!(widths_requiring(&[1200, 600, 1200], 2).unwrap(), [600, 1200]);
+    assert_eq!(widths_requiring(&[], 0).unwrap(), []);
+
+    // Whether a site's list is refused doesn't depend on the picture.
+    assert_refused(widths_requiring(&[600, 4000], 1), too_many);
+}
+
+#[test]
+fn uses_are_still_checked_when_widths_are_required() {
+    let with_row = |row| plan_uses_requiring(&PHOTO, &[full_width(&[row])], 1, &[600]);
+    assert_refused(with_row(screen(390, "0", 1)), "uses[0].screens[0]: a density has to be");
+    assert_refused(with_row(screen(390, "1", 1 << 63)), "the visits have to add up");
 }
