@@ -3,6 +3,7 @@
 import ../delivery { SharedPlan }
 import ../layout { Density, Fluid, Pixels, Rule, Screen }
 import ../picture { Dimensions }
+import ../required { RequiredWidth }
 import ../srcset { plan_uses, plan_uses_requiring }
 import ../usage { Shape, Use }
 
@@ -205,4 +206,21 @@ test "a required width at or above the original's gets no version, and uses none
   made = plan_uses_requiring(photo, [hero], 2, [each(3000, 3001, u32.max_value()), 1200])
   expect made.files() == ["1200x800", "1920x1280"] and made.total_waste == 23_700_000
   expect plan_uses_requiring(photo, [hero], 2, [2999, 1200]).files() == ["1200x800", "2999x1999"]
+}
+
+test "of two widths that save the same on each side of a required one, the narrower is chosen" {
+  square = Dimensions { width: 100, height: 100 }
+  tied = Use { layout: [], screens: [row(80, 1, 4), row(30, 1, 9)] }
+  expect plan_uses_requiring(square, [tied], 2, [50]).files() == ["30x30", "50x50"]
+}
+
+test "a required width is kept even at the greatest waste that there can be" {
+  side = 2_147_483_647
+  giant = Dimensions { width: Pixels(side), height: Pixels(side) }
+  dots = Use { layout: [], screens: [row(1, 1, u64(Int.max_value() - 1)), row(2, 1, 1)] }
+  required = [RequiredWidth(side - 1)]
+  area = i128(side - 1) * (side - 1)
+  expect plan_uses_requiring(giant, [dots], 1, required).total_waste
+    == (area - 1) * (Int.max_value() - 1) + area - 4
+  expect plan_uses_requiring(giant, [dots], 2, required).total_waste == area - 4
 }

@@ -3,10 +3,11 @@
 
 import random
 import ./layout_model { TinyLayout, layout_of, model_need, slot_width }
-import ../delivery { Plan }
+import ../delivery { Plan, SharedPlan }
 import ../layout { Density, Pixels, Screen }
 import ../picture { Dimensions, Picture }
-import ../srcset { plan, plan_uses }
+import ../required { RequiredWidth }
+import ../srcset { plan, plan_uses, plan_uses_requiring }
 import ../usage { Shape, Use }
 
 type Side = Pixels where it <= 9
@@ -58,9 +59,10 @@ fn Model.share(self, widths: [Int], use: Use) -> Int {
 
 fn Model.waste(self, widths: [Int]) -> Int { @uses.sum(use => @share(widths, use)) }
 
-// Returns the widths that waste the least. In a tie the fewest win, and then the narrowest.
-fn Model.best(self, limit: Int) -> List<Int> {
-  var best = (@waste([]), 0, List<Int>())
+// Returns the widths that waste the least, of those that have each required width below the
+// original's. In a tie the fewest win, and then the narrowest.
+fn Model.best(self, limit: Int, required: [RequiredWidth]) -> List<Int> {
+  var best = (Int.max_value(), 0, List<Int>())
   for bits in 0..1 << @original.width {
     var widths = List<Int>()
     for width in 1..=Int(@original.width) {
@@ -68,6 +70,7 @@ fn Model.best(self, limit: Int) -> List<Int> {
     }
 
     if widths.size > limit { continue }
+    if required.any(width => width < @original.width and not widths.has(width)) { continue }
 
     outcome = (@waste(widths), widths.size, widths)
     if outcome < best { best = outcome }
@@ -95,8 +98,10 @@ fn Model.expect_share(self, widths: [Int], use: Use, made: Plan) {
 }
 
 fn Model.expect_best_plan(self, limit: u32) {
-  made = plan_uses(@original, @uses, limit)
-  widths = @best(limit)
+  @expect_plan(@best(limit, []), plan_uses(@original, @uses, limit))
+}
+
+fn Model.expect_plan(self, widths: [Int], made: SharedPlan) {
   expect made.versions.map(version => Int(version.width)) == widths
   expect made.versions.all(version => version.height == @height_at(version.width))
   expect made.total_waste == @waste(widths)
@@ -118,6 +123,23 @@ test "a shared plan is the best of all sets of widths" (
 test "a shared plan is the best when three uses compete" (height: Side, uses: [TinyUse; 3]) {
   model = Model { original: Dimensions { width: 9, height }, uses: uses.map(use_of) }
   for limit in 1..4 { model.expect_best_plan(u32(limit)) }
+}
+
+test "a plan with required widths is the best of all the sets that have them" (
+  height: Side,
+  uses: [TinyUse; 3],
+  seed: u64,
+) {
+  model = Model { original: Dimensions { width: 9, height }, uses: uses.map(use_of) }
+
+  // Some are repeated, and some are as wide as the original or wider.
+  var rng = random.new(seed)
+  required = List.filled_by(1 + rng.below(4), _ => RequiredWidth(1 + rng.below(10)))
+  for spare in 0..4 {
+    limit = u32(Set.of(required).size + spare)
+    made = plan_uses_requiring(model.original, model.uses, limit, required)
+    model.expect_plan(model.best(limit, required), made)
+  }
 }
 
 test "reordering the uses, or splitting one in two, changes neither the versions nor the waste" (

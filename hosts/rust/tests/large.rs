@@ -1,5 +1,6 @@
 //! Plans with tallies as large as a busy site's, and larger.
-use stet_srcset::{plan, plan_uses, Density, Dimensions, Fluid, Picture, Rule, Screen, Slot, Use};
+use stet_srcset::{plan, plan_uses, plan_uses_requiring};
+use stet_srcset::{Density, Dimensions, Fluid, Picture, Rule, Screen, Slot, Use};
 
 /// Returns screens of many widths and densities, with a few popular ones. It always gives the same.
 fn tally(rows: usize) -> Vec<Screen> {
@@ -55,8 +56,9 @@ fn needed_width(picture: &Picture, screen: &Screen) -> usize {
     shown.clamp(1, picture.width as usize)
 }
 
-/// Returns a picture's least waste for each limit up to `most`, trying every pixel width.
-fn least_wastes(picture: &Picture, screens: &[Screen], most: usize) -> Vec<i128> {
+/// Returns a picture's least waste with the required widths and each number of others up to `most`,
+/// trying every pixel width.
+fn least_wastes(picture: &Picture, screens: &[Screen], required: &[u32], most: usize) -> Vec<i128> {
     let side = picture.width as usize;
     let height = |width: usize| (width as f64 * picture.height as f64 / side as f64).round() as i64;
     let areas: Vec<i64> = (0..=side).map(|width| width as i64 * height(width).max(1)).collect();
@@ -71,16 +73,27 @@ fn least_wastes(picture: &Picture, screens: &[Screen], most: usize) -> Vec<i128>
         visits_within[width] += visits_within[width - 1];
     }
 
+    // What's downloaded above one width and up to another, with just the required ones between.
+    assert!(required.is_sorted());
+    let between = |mut below: usize, top: usize| {
+        let mut pixels = 0;
+        for &width in required {
+            let width = width as usize;
+            if below < width && width < top {
+                pixels += (visits_within[width] - visits_within[below]) * area(width);
+                below = width;
+            }
+        }
+        pixels + (visits_within[top] - visits_within[below]) * area(top)
+    };
+
     // For each width, the fewest pixels for the visits within it, if that width is published.
-    let mut fewest: Vec<i64> = (0..=side).map(|top| visits_within[top] * area(top)).collect();
+    let mut fewest: Vec<i64> = (0..=side).map(|top| between(0, top)).collect();
     let mut wastes = vec![];
     for _ in 0..=most {
         wastes.push(i128::from(fewest[side] - needed_pixels));
         fewest = (0..=side)
-            .map(|top| {
-                let above = |below: usize| (visits_within[top] - visits_within[below]) * area(top);
-                (0..=top).map(|below| fewest[below] + above(below)).min().unwrap()
-            })
+            .map(|top| (0..=top).map(|below| fewest[below] + between(below, top)).min().unwrap())
             .collect();
     }
     wastes
@@ -89,7 +102,7 @@ fn least_wastes(picture: &Picture, screens: &[Screen], most: usize) -> Vec<i128>
 #[track_caller]
 fn assert_as_good_as_trying_every_width(picture: &Picture, most: usize) {
     let screens = tally(5000);
-    for (limit, least) in least_wastes(picture, &screens, most).into_iter().enumerate() {
+    for (limit, least) in least_wastes(picture, &screens, &[], most).into_iter().enumerate() {
         let plan = plan(picture, &screens, limit as u32).unwrap();
         assert_eq!((plan.versions.len(), plan.total_waste), (limit, least));
 
@@ -161,5 +174,20 @@ fn a_million_screens_split_among_many_uses_get_the_plan_of_one() {
             part.plan.versions[at].screens.iter().map(move |row| 100 * position + row)
         });
         assert!(rows.eq(version.screens.iter().copied()));
+    }
+}
+
+#[test]
+fn a_plan_with_required_widths_is_as_good_as_trying_every_width() {
+    let (picture, screens) = (card(900, 507), tally(5000));
+    let original = Dimensions { width: picture.width, height: picture.height };
+    let uses = [Use::with_defaults(picture.layout.clone(), screens.clone())];
+
+    let required = [2, 333, 600, 601, 880];
+    for (others, least) in least_wastes(&picture, &screens, &required, 20).into_iter().enumerate() {
+        let limit = required.len() + others;
+        let made = plan_uses_requiring(&original, &uses, limit as u32, &required).unwrap();
+        assert_eq!((made.versions.len(), made.total_waste), (limit, least));
+        assert!(required.iter().all(|&width| made.versions.iter().any(|file| file.width == width)));
     }
 }
