@@ -24,7 +24,7 @@ pub fn may_adjoin(narrower: Candidate, wider: Candidate) -> Bool {
 }
 
 // So many visits need exactly this width.
-data Need { width: Pixels, visits: u64, is_required: Bool = false }
+data Need { width: Pixels, visits: u64 }
 
 // Whether the candidates begin with width 0, and then rise without reaching `top`.
 pub spec fn are_in_order(candidates: [Candidate], top: Int) -> Bool {
@@ -73,7 +73,7 @@ pub fn find_candidates(picture: Picture, screens: [Screen], required: [Pixels]) 
 
   var needs =
     screens.map(screen => Need { width: picture.needed_width(screen), visits: screen.visits })
-  needs.append(required.map(width => Need { width, visits: 0, is_required: true }))
+  needs.append(required.map(width => Need { width, visits: 0 }))
   prove needs.sum(need => need.visits) == all_visits(screens)
 
   needs.sort_by_int(need => need.width)
@@ -92,20 +92,23 @@ pub fn find_candidates(picture: Picture, screens: [Screen], required: [Pixels]) 
 
     invariant every i in at..needs.size { candidates[candidates.size - 1].width <= needs[i].width }
 
-    if (need.visits == 0 and not need.is_required) or need.width == picture.width { continue }
+    if need.width == picture.width { continue }
+    if need.visits == 0 and not is_among(required, need.width) { continue }
 
-    spec before = candidates
+    prove last_within(candidates, need.width) == candidates.size - 1
     last = candidates[candidates.size - 1]
     proof rules.area_grows(picture, last.width, need.width)
-    if last.width == need.width { _ = candidates.pop() }
+    if last.width == need.width {
+      candidates[candidates.size - 1].visits += Int(need.visits)
+      continue
+    }
+
     candidates.push(Candidate {
       width: need.width,
       area: picture.area_at(need.width),
       visits: last.visits + Int(need.visits),
       required_below: widest_below(required, need.width),
     })
-
-    prove last_within(before, need.width) == before.size - 1
   }
 
   candidates
@@ -115,4 +118,9 @@ pub fn find_candidates(picture: Picture, screens: [Screen], required: [Pixels]) 
 pub fn widest_below(widths: [Pixels], top: Pixels) -> u32 {
   count = widths.partition_point(width => width < top)
   if count == 0 { 0 } else { widths[count - 1] }
+}
+
+// Whether some ascending widths have this one.
+fn is_among(widths: [Pixels], wanted: Pixels) -> Bool {
+  widths.get(widths.partition_point(width => width < wanted)) == wanted
 }
