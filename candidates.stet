@@ -3,7 +3,7 @@
 // A version only has to be as wide as the widest need that it serves, so the best widths are always
 // among those that some visitor needs exactly, and those that the site requires.
 
-import ./downloads { last_within }
+import ./downloads { are_candidates, last_within }
 import ./layout { Pixels, Screen }
 import ./picture { Picture }
 import ./rules { all_visits, area, rise_below, visits_within }
@@ -42,11 +42,35 @@ pub spec fn never_shrink(candidates: [Candidate]) -> Bool {
   }
 }
 
-// Whether each candidate has more pixels and more visits than the one before it.
-pub spec fn always_grow(candidates: [Candidate]) -> Bool {
-  every i in 1..candidates.size {
-    candidates[i - 1].area < candidates[i].area and candidates[i - 1].visits < candidates[i].visits
+// Whether two candidates that may adjoin still may when either is moved toward the other.
+pub spec fn nearer_may_adjoin(candidates: [Candidate]) -> Bool {
+  every j in 0..candidates.size {
+    may_adjoin(candidates[j], candidates[j]) and every i in 0..j {
+      candidates[i].width <= candidates[j].width
+        and candidates[i].required_below <= candidates[j].required_below
+    }
   }
+}
+
+// Whether each candidate has more pixels than the one before it, and more visits too unless it's
+// required.
+pub spec fn always_grow(candidates: [Candidate], required: [Pixels]) -> Bool {
+  every i in 1..candidates.size {
+    candidates[i - 1].area < candidates[i].area
+      and (candidates[i - 1].visits < candidates[i].visits
+        or any width in required { width == candidates[i].width })
+  }
+}
+
+// Whether `found` is the widest of the widths that are below `top`, or 0 if none is.
+pub spec fn is_widest_below(found: Int, widths: [Pixels], top: Int) -> Bool {
+  (found == 0 or (found < top and any width in widths { width == found }))
+    and every width in widths { width <= found or width >= top }
+}
+
+// Whether each candidate names the required width that's just below it.
+pub spec fn point_to(candidates: [Candidate], required: [Pixels]) -> Bool {
+  every each in candidates { is_widest_below(each.required_below, required, each.width) }
 }
 
 // Whether the candidates say how many visits each width below the original's is wide enough for.
@@ -68,7 +92,8 @@ spec fn needs_within(needs: [Need], width: Int) -> Int {
 pub fn find_candidates(picture: Picture, screens: [Screen], required: [Pixels]) -> List<Candidate> {
   proved require all_visits(screens) <= Int.max_value() and rise_below(required, picture.width)
 
-  claim sum_up(result, picture, screens) and always_grow(result)
+  claim sum_up(result, picture, screens) and always_grow(result, required)
+  claim point_to(result, required) and are_candidates(result, required)
   claim every candidate in result { candidate.visits <= all_visits(screens) }
 
   var needs =
@@ -76,7 +101,12 @@ pub fn find_candidates(picture: Picture, screens: [Screen], required: [Pixels]) 
   needs.append(required.map(width => Need { width, visits: 0 }))
   prove needs.sum(need => need.visits) == all_visits(screens)
 
+  prove every i, width in required { needs[screens.size + i].width == width }
   needs.sort_by_int(need => need.width)
+  prove every width in required {
+    any need in needs { need.width == width }
+  }
+
   prove every width in 0..Int(picture.width) {
     needs_within(needs, width) == visits_within(picture, screens, width)
   }
@@ -91,6 +121,12 @@ pub fn find_candidates(picture: Picture, screens: [Screen], required: [Pixels]) 
     }
 
     invariant every i in at..needs.size { candidates[candidates.size - 1].width <= needs[i].width }
+    invariant always_grow(candidates, required) and point_to(candidates, required)
+    invariant every i in 0..at {
+      if required.has(needs[i].width) {
+        any candidate in candidates { candidate.width == needs[i].width }
+      }
+    }
 
     if need.width == picture.width { continue }
     if need.visits == 0 and not is_among(required, need.width) { continue }
@@ -116,11 +152,19 @@ pub fn find_candidates(picture: Picture, screens: [Screen], required: [Pixels]) 
 
 // Returns the last of some ascending widths that's below `top`, or 0 if none is.
 pub fn widest_below(widths: [Pixels], top: Pixels) -> u32 {
+  proved require rise_below(widths, 1 << 31)
+
+  claim is_widest_below(result, widths, top)
+
   count = widths.partition_point(width => width < top)
   if count == 0 { 0 } else { widths[count - 1] }
 }
 
 // Whether some ascending widths have this one.
 fn is_among(widths: [Pixels], wanted: Pixels) -> Bool {
+  proved require rise_below(widths, 1 << 31)
+
+  claim result == widths.has(wanted)
+
   widths.get(widths.partition_point(width => width < wanted)) == wanted
 }

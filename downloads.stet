@@ -1,17 +1,34 @@
 // The terms that the search's claims are stated in: what some widths make visitors download, going
 // only by the candidates. None of this is built.
 
-import ./candidates { Candidate, always_grow, are_in_order, never_shrink }
+import ./candidates { Candidate, are_in_order, may_adjoin, nearer_may_adjoin, never_shrink }
 import ./layout { Pixels }
+import ./rules { rise_below }
 
 // Whether the candidates rise from nothing toward the original.
 pub spec fn lead_up_to(candidates: [Candidate], original: Candidate) -> Bool {
   are_in_order(candidates, original.width)
     and never_shrink(candidates)
-    and always_grow(candidates)
+    and nearer_may_adjoin(candidates)
+    and each_has_a_use(candidates, original)
+    and (every i in 1..candidates.size { may_adjoin(candidates[i - 1], candidates[i]) })
+    and may_adjoin(candidates[candidates.size - 1], original)
+    and original.area <= 1 << 62
     and every candidate in candidates {
-      candidate.area < original.area and candidate.visits <= original.visits
+      candidate.area < original.area
+        and candidate.visits <= original.visits
+        and candidate.required_below <= original.required_below
     }
+}
+
+// Whether each candidate has more pixels than the one before it, and more visits too unless it
+// can't be left out.
+pub spec fn each_has_a_use(candidates: [Candidate], original: Candidate) -> Bool {
+  every i in 1..candidates.size {
+    candidates[i - 1].area < candidates[i].area
+      and (candidates[i - 1].visits < candidates[i].visits
+        or not may_adjoin(candidates[i - 1], candidates.get(i + 1) else original))
+  }
 }
 
 // The position of the last candidate that's no wider than a width.
@@ -45,6 +62,29 @@ pub spec fn are_candidates(candidates: [Candidate], widths: [Pixels]) -> Bool {
   require candidates.size >= 1
 
   every width in widths { candidates[last_within(candidates, width)].width == width }
+}
+
+// Whether the widths leave out no required width below the widest of them.
+pub spec fn skip_none_within(candidates: [Candidate], widths: [Pixels]) -> Bool {
+  require candidates.size >= 1
+
+  if widths.size == 0 { return true }
+
+  earlier = widths[..widths.size - 1]
+  skip_none_within(candidates, earlier)
+    and may_adjoin(
+      candidates[reached(candidates, earlier)],
+      candidates[reached(candidates, widths)],
+    )
+}
+
+// Whether the widths rise toward the original's, and leave out no required width at all.
+pub spec fn are_allowed(candidates: [Candidate], original: Candidate, widths: [Pixels]) -> Bool {
+  require candidates.size >= 1
+
+  rise_below(widths, original.width)
+    and skip_none_within(candidates, widths)
+    and may_adjoin(candidates[reached(candidates, widths)], original)
 }
 
 // What's downloaded of `wider` when `narrower` is the file just below it.

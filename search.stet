@@ -4,8 +4,11 @@
 
 part proofs/rows, proofs/table, proofs/ties
 
-import ./candidates { Candidate, are_in_order, may_adjoin, never_shrink }
-import ./downloads { are_candidates, between, download_with, download_within, lead_up_to, reached }
+import ./candidates { Candidate, are_in_order, may_adjoin, nearer_may_adjoin, never_shrink }
+import ./downloads {
+  are_allowed, are_candidates, between, download_with, download_within, lead_up_to, reached,
+  skip_none_within,
+}
 import ./layout { Pixels }
 import ./rules { is_narrower, rise_below }
 
@@ -27,15 +30,22 @@ data Choice { next: Size, download: i128 }
 // order. The original is wide enough for every visit.
 pub fn best_widths(candidates: [Candidate], original: Candidate, limit: Size) -> List<Pixels> {
   proved require lead_up_to(candidates, original)
+  proved require any widths: [Pixels] {
+    widths.size <= limit and are_allowed(candidates, original, widths)
+  }
 
-  claim result.size <= limit and rise_below(result, original.width)
+  claim result.size <= limit and are_allowed(candidates, original, result) by {
+    if limit >= candidates.size - 1 { all_reach_least(candidates, original, result) }
+    download_is_in_reach(candidates, original, result)
+  }
+
   claim are_candidates(candidates, result)
   claim every other: [Pixels] {
-    if other.size <= limit and rise_below(other, original.width) {
+    if other.size <= limit and are_allowed(candidates, original, other) {
       download_with(candidates, original, result) <= download_with(candidates, original, other)
     }
   } by {
-    if other.size <= limit and rise_below(other, original.width) {
+    if other.size <= limit and are_allowed(candidates, original, other) {
       if limit >= candidates.size - 1 {
         all_is_best(candidates, original, result, other)
       } else {
@@ -51,33 +61,44 @@ pub fn best_widths(candidates: [Candidate], original: Candidate, limit: Size) ->
   }
 
   claim every other: [Pixels] {
-    if other.size < result.size and rise_below(other, original.width) {
+    if other.size < result.size and are_allowed(candidates, original, other) {
       download_with(candidates, original, result) < download_with(candidates, original, other)
     }
   } by {
-    if other.size < result.size and rise_below(other, original.width) {
-      fewer_download_more(candidates, original, min(limit, candidates.size - 1), other)
+    if other.size < result.size and are_allowed(candidates, original, other) {
       if limit >= candidates.size - 1 { all_reach_least(candidates, original, result) }
+      fewer_download_more(candidates, original, min(limit, candidates.size - 1), other)
     }
   }
 
   claim every other: [Pixels] {
     if other.size == result.size
-        and rise_below(other, original.width)
+        and are_allowed(candidates, original, other)
         and is_narrower(other, result) {
       download_with(candidates, original, result) < download_with(candidates, original, other)
     }
   } by {
     if other.size == result.size
-        and rise_below(other, original.width)
+        and are_allowed(candidates, original, other)
         and is_narrower(other, result) {
-      if limit >= candidates.size - 1 { all_are_narrowest(candidates, original, result) }
+      if limit >= candidates.size - 1 {
+        all_reach_least(candidates, original, result)
+        all_are_narrowest(candidates, original, result)
+      }
 
       narrower_download_more(candidates, original, result.size, result, other)
     }
   }
 
   if limit >= candidates.size - 1 { return candidates[1..].map(each => Pixels(each.width)) }
+
+  prove every other: [Pixels] {
+    if other.size <= limit and are_allowed(candidates, original, other) {
+      least(candidates, original, limit, 0) < out_of_reach
+    }
+  } by {
+    least_is_in_reach(candidates, original, limit, other)
+  }
 
   spacing = limit.isqrt()
   var kept = List<KeptRow>()
@@ -88,6 +109,7 @@ pub fn best_widths(candidates: [Candidate], original: Candidate, limit: Size) ->
     invariant are_candidates(candidates, widths) and reached(candidates, widths) == at
     invariant download_within(candidates, widths) + least(candidates, original, left, at)
       == least(candidates, original, limit, 0)
+    invariant skip_none_within(candidates, widths)
     invariant took_narrowest(candidates, original, limit, widths)
     invariant are_rows(candidates, original, kept, left)
 
@@ -153,7 +175,10 @@ fn row_for(
 
 // Returns the row that allows one more version than `row` does.
 fn next_row(candidates: [Candidate], row: [i128]) -> Row {
-  proved require never_shrink(candidates) and row.size == candidates.size >= 1 and has_room(row)
+  proved require never_shrink(candidates)
+    and nearer_may_adjoin(candidates)
+    and row.size == candidates.size >= 1
+    and has_room(row)
 
   claim result.size == row.size and has_room(result)
   claim every at in 0..row.size { is_least(candidates, row, at, result[at]) }
@@ -177,6 +202,7 @@ fn fill(
   high: Size,
 ) {
   proved require never_shrink(candidates)
+    and nearer_may_adjoin(candidates)
     and row.size == candidates.size == filled.size
     and has_room(row)
   proved require start <= end <= high + 1 and low <= high < candidates.size
@@ -208,9 +234,11 @@ fn fill(
 // unused. In a tie, the narrowest wins.
 fn best_choice(candidates: [Candidate], row: [i128], at: Size, low: Size, high: Size) -> Choice {
   proved require at <= low <= high < candidates.size == row.size and has_room(row)
+  proved require nearer_may_adjoin(candidates) and may_adjoin(candidates[at], candidates[low])
 
   claim low <= result.next <= high and result.download == outcome(candidates, row, at, result.next)
-  claim every next in low..high + 1 { result.download <= outcome(candidates, row, at, next) }
+  claim may_adjoin(candidates[at], candidates[result.next])
+  claim every next in low..high + 1 { is_no_better(candidates, row, at, next, result.download) }
   claim every next in low..result.next { result.download < outcome(candidates, row, at, next) }
 
   var best = Choice {

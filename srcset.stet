@@ -1,10 +1,16 @@
 // Chooses which widths of each picture to generate, so that visitors waste the fewest pixels.
 
-part proofs/joining, proofs/waste
+part proofs/joining, proofs/requiring, proofs/waste
 
-import ./candidates { Candidate, find_candidates, sum_up, widest_below }
+import ./candidates {
+  Candidate, always_grow, are_in_order, find_candidates, is_widest_below, never_shrink, point_to,
+  sum_up, widest_below,
+}
 import ./delivery { Plan, SharedPlan, UsePlan, deliver }
-import ./downloads { are_candidates, between, download_with, download_within, reached, widest }
+import ./downloads {
+  are_allowed, are_candidates, between, download_with, download_within, lead_up_to, reached,
+  skip_none_within, widest,
+}
 import ./layout { Pixels, Screen }
 import ./picture { Dimensions, Picture }
 import ./required { RequiredWidth, different_widths, required_versions }
@@ -113,7 +119,18 @@ fn choose_widths(
     rules.area_grows(picture, candidate.width, picture.width)
   }
 
+  proof marks_lead_up(candidates, original, required)
+  proof including_is_allowed(candidates, original, required, required)
+  prove every other: [Pixels] {
+    if rise_below(other, picture.width) and include(other, required) {
+      are_allowed(candidates, original, other)
+    }
+  } by {
+    including_is_allowed(candidates, original, required, other)
+  }
+
   chosen = best_widths(candidates, original, limit)
+  proof skipping_none_includes(candidates, original, required, chosen)
   prove every other: [Pixels] {
     if rise_below(other, picture.width) {
       download_with(candidates, original, other) - download_with(candidates, original, chosen)

@@ -14,23 +14,40 @@ spec fn outcome(candidates: [Candidate], row: [i128], at: Int, next: Int) -> Int
   between(candidates[at], candidates[next]) + row[next]
 }
 
+// Whether choosing `next` after `at` leaves out a required width, or downloads at least this much.
+spec fn is_no_better(
+  candidates: [Candidate],
+  row: [i128],
+  at: Int,
+  next: Int,
+  download: Int,
+) -> Bool {
+  require 0 <= at < candidates.size, 0 <= next < candidates.size, row.size == candidates.size
+
+  not may_adjoin(candidates[at], candidates[next]) or download <= outcome(candidates, row, at, next)
+}
+
 // Whether a download is the outcome of the best choice after `at`.
 spec fn is_least(candidates: [Candidate], row: [i128], at: Int, download: Int) -> Bool {
   require 0 <= at < candidates.size, row.size == candidates.size
 
-  (every next in at..candidates.size { download <= outcome(candidates, row, at, next) })
-    and any next in at..candidates.size { download == outcome(candidates, row, at, next) }
+  (every next in at..candidates.size { is_no_better(candidates, row, at, next, download) })
+    and any next in at..candidates.size {
+      may_adjoin(candidates[at], candidates[next])
+        and download == outcome(candidates, row, at, next)
+    }
 }
 
 // Whether no choice after `at` does better than those from `low` to `high`.
 spec fn holds_best(candidates: [Candidate], row: [i128], at: Int, low: Int, high: Int) -> Bool {
   require 0 <= at < candidates.size, 0 <= low <= high < candidates.size, row.size == candidates.size
 
-  (every next in at..low {
-    outcome(candidates, row, at, low) <= outcome(candidates, row, at, next)
-  })
+  may_adjoin(candidates[at], candidates[low])
+    and (every next in at..low {
+      outcome(candidates, row, at, low) <= outcome(candidates, row, at, next)
+    })
     and every next in high..candidates.size {
-      outcome(candidates, row, at, high) <= outcome(candidates, row, at, next)
+      is_no_better(candidates, row, at, next, outcome(candidates, row, at, high))
     }
 }
 
@@ -68,6 +85,7 @@ proof fn best_splits(
   require never_shrink(candidates), row.size == candidates.size
   require 0 <= at < candidates.size, 0 <= middle <= best, 0 <= low <= best <= high < candidates.size
   require is_least(candidates, row, middle, outcome(candidates, row, middle, best))
+  require nearer_may_adjoin(candidates), may_adjoin(candidates[middle], candidates[best])
   require holds_best(candidates, row, at, low, high)
 
   claim if at < middle { holds_best(candidates, row, at, low, best) }
@@ -75,7 +93,7 @@ proof fn best_splits(
 
   if at < middle {
     prove every next in best..candidates.size {
-      outcome(candidates, row, at, best) <= outcome(candidates, row, at, next)
+      is_no_better(candidates, row, at, next, outcome(candidates, row, at, best))
     } by {
       wider_gains(candidates, row, at, middle, best, next)
     }

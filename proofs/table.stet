@@ -13,14 +13,19 @@ spec fn least_up_to(
   require 0 <= at <= high < candidates.size
   decreases (spare, high)
 
-  if spare <= 0 { return between(candidates[at], original) }
+  if spare <= 0 {
+    if not may_adjoin(candidates[at], original) { return out_of_reach }
+    return between(candidates[at], original)
+  }
 
   rest = least_up_to(candidates, original, spare - 1, high, candidates.size - 1)
   download = between(candidates[at], candidates[high]) + rest
   if high == at {
     download
-  } else {
+  } else if may_adjoin(candidates[at], candidates[high]) {
     min(download, least_up_to(candidates, original, spare, at, high - 1))
+  } else {
+    least_up_to(candidates, original, spare, at, high - 1)
   }
 }
 
@@ -55,6 +60,7 @@ proof fn no_step_beats_least(
   high: Int,
 ) {
   require 0 <= at <= next <= high < candidates.size, spare >= 1
+  require may_adjoin(candidates[at], candidates[next])
   decreases high
 
   claim least_up_to(candidates, original, spare, at, high)
@@ -72,6 +78,7 @@ proof fn spare_versions_cost_nothing(
   at: Int,
 ) {
   require 0 <= at < candidates.size, spare >= 0
+  require nearer_may_adjoin(candidates), may_adjoin(candidates[at], original)
   decreases spare
 
   claim least(candidates, original, spare, at) <= between(candidates[at], original)
@@ -92,7 +99,7 @@ proof fn best_is_least(
   download: Int,
 ) {
   require 0 <= at < candidates.size, spare >= 0, is_row(candidates, original, spare, row)
-  require is_least(candidates, row, at, download)
+  require nearer_may_adjoin(candidates), is_least(candidates, row, at, download)
 
   claim download == least(candidates, original, spare + 1, at)
 
@@ -101,13 +108,16 @@ proof fn best_is_least(
   }
 
   prove every next in at..candidates.size {
-    least(candidates, original, spare + 1, at) <= outcome(candidates, row, at, next)
+    if may_adjoin(candidates[at], candidates[next]) {
+      least(candidates, original, spare + 1, at) <= outcome(candidates, row, at, next)
+    }
   } by {
     no_step_beats_least(candidates, original, spare + 1, at, next, candidates.size - 1)
   }
 }
 
-// Any widths within the limit are one way through the table, so they can't beat its first entry.
+// Any widths within the limit that skip no required one are a way through the table, so they can't
+// beat its first entry.
 proof fn no_start_beats_least(
   candidates: [Candidate],
   original: Candidate,
@@ -117,6 +127,7 @@ proof fn no_start_beats_least(
   require are_in_order(candidates, original.width),
     rise_below(widths, original.width),
     widths.size <= limit
+  require skip_none_within(candidates, widths)
   decreases widths.size
 
   claim least(candidates, original, limit, 0)
@@ -135,6 +146,39 @@ proof fn no_start_beats_least(
       candidates.size - 1,
     )
   }
+}
+
+// No real download is as large as `out_of_reach`.
+proof fn download_is_in_reach(candidates: [Candidate], original: Candidate, widths: [Pixels]) {
+  require lead_up_to(candidates, original), rise_below(widths, original.width)
+  decreases widths.size
+
+  spec last = candidates[reached(candidates, widths)]
+  claim 0 <= download_within(candidates, widths) <= last.visits * original.area
+  claim download_with(candidates, original, widths) < out_of_reach
+
+  if widths.size > 0 {
+    earlier = widths[..widths.size - 1]
+    download_is_in_reach(candidates, original, earlier)
+    before = candidates[reached(candidates, earlier)]
+    prove 0 <= between(before, last) <= (last.visits - before.visits) * original.area
+  }
+}
+
+// So if any widths are allowed within the limit, the table's first entry is a real download.
+proof fn least_is_in_reach(
+  candidates: [Candidate],
+  original: Candidate,
+  limit: Int,
+  widths: [Pixels],
+) {
+  require lead_up_to(candidates, original), are_allowed(candidates, original, widths)
+  require widths.size <= limit
+
+  claim least(candidates, original, limit, 0) < out_of_reach
+
+  no_rest_beats_least(candidates, original, limit, widths, 0)
+  download_is_in_reach(candidates, original, widths)
 }
 
 // What the visits up to a candidate download if each gets just the width that it needs.

@@ -2,7 +2,7 @@
 
 part of search
 
-// While some candidate is left out, one more version beats any choice up to `high`.
+// While some candidate is left out, one more version beats any real choice up to `high`.
 proof fn one_more_helps(
   candidates: [Candidate],
   original: Candidate,
@@ -14,17 +14,21 @@ proof fn one_more_helps(
   require 0 <= at <= high < candidates.size, spare >= 0, at + spare < candidates.size - 1
   decreases (spare, high)
 
-  claim least(candidates, original, spare + 1, at)
-    < least_up_to(candidates, original, spare, at, high)
+  spec before = least_up_to(candidates, original, spare, at, high)
+  claim if before < out_of_reach { least(candidates, original, spare + 1, at) < before }
 
   last = candidates.size - 1
   if spare == 0 {
+    if not may_adjoin(candidates[at], original) { return }
+
     no_step_beats_least(candidates, original, 1, at, at + 1, last)
     stop_helps(candidates[at], candidates[at + 1], original)
     return
   }
 
   if high > at { one_more_helps(candidates, original, spare, at, high - 1) }
+  if not may_adjoin(candidates[at], candidates[high]) { return }
+
   if high <= at + 1 {
     // This choice passes no candidate, so the extra version goes after it.
     one_more_helps(candidates, original, spare - 1, high, last)
@@ -52,7 +56,9 @@ proof fn skipping_downloads_more(
   widths: [Pixels],
 ) {
   require lead_up_to(candidates, original), rise_below(widths, original.width)
-  require widths.size < limit < candidates.size
+  require widths.size < limit < candidates.size,
+    least(candidates, original, limit, 0) < out_of_reach
+  require skip_none_within(candidates, widths)
 
   claim least(candidates, original, limit, 0)
     < download_within(candidates, widths)
@@ -68,8 +74,9 @@ proof fn fewer_download_more(
   limit: Int,
   widths: [Pixels],
 ) {
-  require lead_up_to(candidates, original), rise_below(widths, original.width)
-  require widths.size < limit < candidates.size
+  require lead_up_to(candidates, original), are_allowed(candidates, original, widths)
+  require widths.size < limit < candidates.size,
+    least(candidates, original, limit, 0) < out_of_reach
 
   claim least(candidates, original, limit, 0) < download_with(candidates, original, widths)
 
@@ -108,14 +115,29 @@ proof fn no_choice_beats_ideal(
   }
 }
 
-// Taking every candidate, which needs no table, does as well as the table would.
+proof fn all_skip_none(candidates: [Candidate], original: Candidate, start: [Pixels]) {
+  require lead_up_to(candidates, original)
+  require start.size < candidates.size,
+    every i in 0..start.size { start[i] == candidates[i + 1].width }
+  decreases start.size
+
+  claim reached(candidates, start) == start.size and skip_none_within(candidates, start)
+
+  if start.size > 0 { all_skip_none(candidates, original, start[..start.size - 1]) }
+}
+
+// Taking every candidate, which needs no table, is allowed and does as well as the table would.
 proof fn all_reach_least(candidates: [Candidate], original: Candidate, all: [Pixels]) {
   require lead_up_to(candidates, original)
   require all.size == candidates.size - 1,
     every i in 0..all.size { all[i] == candidates[i + 1].width }
 
   claim download_with(candidates, original, all) <= least(candidates, original, all.size, 0)
+  claim are_allowed(candidates, original, all)
+  claim least(candidates, original, all.size, 0) < out_of_reach
 
+  all_skip_none(candidates, original, all)
+  least_is_in_reach(candidates, original, all.size, all)
   no_choice_beats_ideal(candidates, original, all.size, 0, all.size)
 }
 
@@ -147,6 +169,7 @@ proof fn all_are_narrowest(candidates: [Candidate], original: Candidate, start: 
   require lead_up_to(candidates, original)
   require start.size < candidates.size,
     every i in 0..start.size { start[i] == candidates[i + 1].width }
+  require least(candidates, original, candidates.size - 1, 0) < out_of_reach
   decreases start.size
 
   claim took_narrowest(candidates, original, candidates.size - 1, start)
@@ -154,9 +177,19 @@ proof fn all_are_narrowest(candidates: [Candidate], original: Candidate, start: 
   if start.size > 0 {
     earlier = start[..start.size - 1]
     all_are_narrowest(candidates, original, earlier)
+    all_skip_none(candidates, original, earlier)
     skipping_downloads_more(candidates, original, candidates.size - 1, earlier)
     prove reached(candidates, start) == start.size
   }
+}
+
+proof fn no_start_skips(candidates: [Candidate], widths: [Pixels], count: Int) {
+  require candidates.size >= 1, skip_none_within(candidates, widths), 0 <= count <= widths.size
+  decreases widths.size
+
+  claim skip_none_within(candidates, widths[..count])
+
+  if count < widths.size { no_start_skips(candidates, widths[..widths.size - 1], count) }
 }
 
 // Widths can't do better than the table does after their first `count`.
@@ -167,7 +200,7 @@ proof fn no_rest_beats_least(
   widths: [Pixels],
   count: Int,
 ) {
-  require are_in_order(candidates, original.width), rise_below(widths, original.width)
+  require lead_up_to(candidates, original), are_allowed(candidates, original, widths)
   require 0 <= count <= widths.size <= limit
   decreases widths.size - count
 
@@ -182,6 +215,7 @@ proof fn no_rest_beats_least(
   } else {
     next = reached(candidates, widths[..count + 1])
     no_rest_beats_least(candidates, original, limit, widths, count + 1)
+    no_start_skips(candidates, widths, count + 1)
     no_step_beats_least(candidates, original, limit - count, at, next, candidates.size - 1)
   }
 }
@@ -194,9 +228,9 @@ proof fn narrower_download_more(
   widths: [Pixels],
   other: [Pixels],
 ) {
-  require are_in_order(candidates, original.width), are_candidates(candidates, widths)
+  require lead_up_to(candidates, original), are_candidates(candidates, widths)
   require took_narrowest(candidates, original, limit, widths), is_narrower(other, widths)
-  require rise_below(other, original.width), other.size <= limit
+  require are_allowed(candidates, original, other), other.size <= limit
   decreases widths.size
 
   claim least(candidates, original, limit, 0) < download_with(candidates, original, other)
