@@ -1,14 +1,15 @@
 // What follows from the claims on `plan` and `shown_width`.
 
-part proved_uses, proofs/tallies, proofs/uses
+part proved_required, proved_uses, proofs/tallies, proofs/uses
 
 import ./delivery { Plan, SharedPlan }
 import ./layout { Fluid, Pixels, Rule, Screen, shown_width }
 import ./picture { Dimensions, Picture }
+import ./required { RequiredWidth, different_widths }
 import ./rules
 import ./shares
 import ./slots
-import ./srcset { plan, plan_uses, visits_fit }
+import ./srcset { plan, plan_uses, plan_uses_requiring, visits_fit }
 import ./usage { Shape, Use }
 
 pub proof fn more_versions_never_waste_more(
