@@ -131,7 +131,6 @@ pub fn find_candidates(picture: Picture, screens: [Screen], required: [Pixels]) 
     if need.width == picture.width { continue }
     if need.visits == 0 and not is_among(required, need.width) { continue }
 
-    prove last_within(candidates, need.width) == candidates.size - 1
     last = candidates[candidates.size - 1]
     proof rules.area_grows(picture, last.width, need.width)
     if last.width == need.width {

@@ -62,10 +62,6 @@ pub proof fn the_order_and_repeats_of_required_widths_are_ignored(
     // Each plan's widths are a choice that the other plan had too.
     prove rules.include_below(before.widths(), relisted, original.width)
       and rules.include_below(after.widths(), required, original.width)
-    prove before.total_waste == after.total_waste
-    prove before.widths().size == after.widths().size
-    prove not rules.is_narrower(before.widths(), after.widths())
-    prove not rules.is_narrower(after.widths(), before.widths())
     one_is_narrower(before.widths(), after.widths())
   }
 }

@@ -66,7 +66,6 @@ pub fn best_widths(candidates: [Candidate], original: Candidate, limit: Size) ->
     }
   } by {
     if other.size < result.size and are_allowed(candidates, original, other) {
-      if limit >= candidates.size - 1 { all_reach_least(candidates, original, result) }
       fewer_download_more(candidates, original, min(limit, candidates.size - 1), other)
     }
   }
@@ -81,10 +80,7 @@ pub fn best_widths(candidates: [Candidate], original: Candidate, limit: Size) ->
     if other.size == result.size
         and are_allowed(candidates, original, other)
         and is_narrower(other, result) {
-      if limit >= candidates.size - 1 {
-        all_reach_least(candidates, original, result)
-        all_are_narrowest(candidates, original, result)
-      }
+      if limit >= candidates.size - 1 { all_are_narrowest(candidates, original, result) }
 
       narrower_download_more(candidates, original, result.size, result, other)
     }

@@ -20,24 +20,6 @@ proof fn marks_lead_up(candidates: [Candidate], original: Candidate, required: [
   prove downloads.each_has_a_use(candidates, original)
 }
 
-// Widths that have each required one up to their widest skip none on the way.
-proof fn including_skips_none(
-  candidates: [Candidate],
-  original: Candidate,
-  required: [Pixels],
-  widths: [Pixels],
-) {
-  require are_marked(candidates, original, required), rise_below(widths, original.width)
-  require every width in required { width > widest(widths) or widths.has(width) }
-  decreases widths.size
-
-  claim skip_none_within(candidates, widths)
-
-  if widths.size > 0 {
-    including_skips_none(candidates, original, required, widths[..widths.size - 1])
-  }
-}
-
 proof fn including_is_allowed(
   candidates: [Candidate],
   original: Candidate,
@@ -48,8 +30,6 @@ proof fn including_is_allowed(
   require rise_below(widths, original.width), include(widths, required)
 
   claim are_allowed(candidates, original, widths)
-
-  including_skips_none(candidates, original, required, widths)
 }
 
 // Candidates that skip none have each required width up to their widest.

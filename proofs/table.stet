@@ -160,8 +160,6 @@ proof fn download_is_in_reach(candidates: [Candidate], original: Candidate, widt
   if widths.size > 0 {
     earlier = widths[..widths.size - 1]
     download_is_in_reach(candidates, original, earlier)
-    before = candidates[reached(candidates, earlier)]
-    prove 0 <= between(before, last) <= (last.visits - before.visits) * original.area
   }
 }
 

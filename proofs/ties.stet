@@ -179,7 +179,6 @@ proof fn all_are_narrowest(candidates: [Candidate], original: Candidate, start: 
     all_are_narrowest(candidates, original, earlier)
     all_skip_none(candidates, original, earlier)
     skipping_downloads_more(candidates, original, candidates.size - 1, earlier)
-    prove reached(candidates, start) == start.size
   }
 }
 
