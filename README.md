@@ -6,7 +6,8 @@ the fewest pixels that they don't need. It's written in Stet and called from Rus
 Give `plan` a picture's size and layout, a tally of your visitors' screens, and a limit on versions.
 It returns the sizes to generate, the screens that each serves, and the waste. You resize the files.
 For a picture that appears in several places, `plan_uses` chooses one set of versions for them all,
-and writes each place's `sizes` attribute.
+and writes each place's `sizes` attribute. `plan_uses_requiring` does the same around widths that
+your site requires.
 
 ## Using it
 Build the crate, and add `stet_srcset = { path = "dist/rust" }`, by its path from your own crate, to
@@ -74,6 +75,31 @@ generate 1920x1280
 sizes="100vw" wastes 0 per visit
 sizes="calc(400px * 3 / 2)" wastes 438225 per visit
 ```
+Here the site requires 1200 for sharing cards and 600 for its newsletter. The 1200 serves the phone,
+which needs 1170, and the one version that's left goes to the desktop:
+```rust
+use stet_srcset::{plan_uses_requiring, Dimensions, Screen, Use};
+
+fn main() -> Result<(), Box<dyn std::error::Error>> {
+    let screens = vec![
+        Screen { width: 390, density: "3".parse()?, visits: 500 },
+        Screen { width: 1920, density: "1".parse()?, visits: 300 },
+    ];
+    let hero = Use::with_defaults(vec![], screens);
+    let original = Dimensions { width: 3000, height: 2000 };
+
+    let shared = plan_uses_requiring(&original, &[hero], 3, &[1200, 600])?;
+    for version in &shared.uses[0].plan.versions {
+        println!("{}x{} for screens {:?}", version.width, version.height, version.screens);
+    }
+    Ok(())
+}
+```
+```text
+600x400 for screens []
+1200x800 for screens [0]
+1920x1280 for screens [1]
+```
 hosts/rust is a small site builder that reads its tally from a file:
 
     cargo run --manifest-path hosts/rust/Cargo.toml -- hosts/rust/screens.csv 3
@@ -97,6 +123,11 @@ hosts/rust is a small site builder that reads its tally from a file:
   original height), or at the slot's width if that's more. Versions keep the original's shape.
 - **A lazy use** isn't fetched where its slot's width is exactly 0, so those visits don't count.
   Give its `img` `loading="lazy"`, and hide it there.
+- **A required width** is one of the versions even if no visit needs it, and counts toward the
+  limit. The list's order doesn't matter, and a repeated width counts once. A list that has a 0, or
+  more different widths than the limit, is refused.
+- **A required width at or above the original's** gets no version and leaves its place to another,
+  since nothing is enlarged. If you don't find a required width in `versions`, use the original.
 - **`sizes`** goes into the attribute as it stands. On any whole screen width it gives exactly the
   drawn width, by CSS's `calc`, `min` and `max`. A zoomed window can have a width such as 767.5,
   which is in neither a rule that ends at 767 nor one that starts at 768, so it would get the last
@@ -109,6 +140,7 @@ second for a million. The search's time grows with the number of different neede
 limit, and its memory with that number times the limit's square root. Choosing 7,700 of 8,000 widths
 takes 5 seconds and 25 MB. `plan_uses` takes a quarter of a second for a million rows in ten uses.
 Its answer grows with the uses times the versions, so 1,000 uses of 7,700 versions take 600 MB.
+A required width costs the search no more than another needed width does.
 
 ## What's proved
 For every layout and screen that `shown_width` accepts:
@@ -153,11 +185,24 @@ For every input that `plan_uses` accepts:
 - It ends, and no sum overflows and no index is out of range, though as with `plan` it could run out
   of memory or stack.
 
+For every input that `plan_uses_requiring` accepts:
+- The first four points on `plan_uses` hold, and so does the last. So nothing is enlarged, the limit
+  is kept, and the waste and each use's share are those of the returned versions.
+- A required width is one of the versions just if it's below the original's.
+- No other set of widths below the original's that has those, and is within the limit, wastes less.
+  Any such set of fewer widths wastes more, and ties among those sets go as in `plan`.
+- Reordering the list or repeating a width changes neither the widths nor the whole waste.
+- Allowing more versions, or dropping a required width, never increases the whole picture's total or
+  expected waste.
+- An empty list, or one with no width below the original's, gets the widths and the whole waste that
+  `plan_uses` gives.
+
 The claims state the layout formula and the meaning of waste in their own terms, in slots.stet,
 rules.stet and shares.stet. Nothing checks those against a real browser.
 
 ## What's checked at run time
-The ranges in NOTES.md are checked on every call, and the proofs start from input that has passed.
+The ranges in NOTES.md and the list of required widths are checked on every call, and the proofs
+start from input that has passed.
 
 ## What's only tested
 - That a use's `sizes` is valid, and gives the width that its plan assumed. A strict reader in
@@ -170,17 +215,18 @@ The ranges in NOTES.md are checked on every call, and the proofs start from inpu
 
 As a second opinion on the claims, widths are compared with a model in exact fractions, and plans
 with slow searches of every width, in Stet and in Rust, with and without layout rules.
-Shared plans are compared with a slow search in Stet.
+Shared plans are compared with a slow search in Stet, and those with required widths in Rust too.
 
 ## Where things are
 | File | What it has |
 |-|-|
-| srcset.stet | `plan` and `plan_uses`, and their claims |
+| srcset.stet | `plan`, `plan_uses` and `plan_uses_requiring`, and their claims |
 | layout.stet, picture.stet | How wide a picture appears, and its size when it's scaled |
 | usage.stet, sizes.stet | What one use's visitors need, and its `sizes` text |
+| required.stet | Which of a site's required widths become a picture's versions |
 | candidates.stet, search.stet | The widths worth generating, and the best choice of them |
 | delivery.stet | Each screen's file, and the waste |
 | slots.stet, rules.stet, shares.stet, downloads.stet | The claims' terms |
-| proved.stet, proved_uses.stet, proofs/ | What follows from the claims, and the proofs |
+| proved.stet, proved_*.stet, proofs/ | What follows from the claims, and the proofs |
 | tests/ | Worked examples, the slow models, and tests of tallies at real sizes |
 | hosts/rust, test/hosts.sh | The Rust caller, and the script that runs its tests |
