@@ -143,62 +143,61 @@ Its answer grows with the uses times the versions, so 1,000 uses of 7,700 versio
 A required width costs the search no more than another needed width does.
 
 ## What's proved
-For every layout and screen that `shown_width` accepts:
+These rules hold for every input that a call accepts. The claims state the layout formula and the
+meaning of waste in their own terms, in slots.stet, rules.stet and shares.stet, and nothing checks
+those against a real browser. A use's `sizes` text is only tested.
+
+How wide a picture appears, as `shown_width` gives it:
 - The first rule whose range has the screen's width decides, and if none does, the picture fills the
   screen. The result is the fewest device pixels that fill that slot, with no other rounding.
-- A denser screen of the same width never needs fewer pixels. If no slot is above 100% or fixed
-  wider than the screen, the picture never needs more than the whole screen does.
+- A denser screen of the same width never needs fewer pixels.
+- If no slot is above 100% or fixed wider than the screen, the picture never needs more pixels than
+  the whole screen does.
 - At a density of 1, a picture that fills the screen needs exactly the screen's width.
-- It doesn't panic.
+- `shown_width` doesn't panic.
 
-For every input that `plan` accepts, where a screen needs that width, but at least 1 pixel and at
-most the original's:
-- It keeps to the limit. Each version is narrower than the original and no taller, and has its shape
-  to the nearest pixel, with a half rounded up and a height of at least 1.
+Every plan, from `plan`, `plan_uses` or `plan_uses_requiring`:
+- A screen needs the fewest device pixels that fill its slot, and cover its box if the use has a
+  shape. The need is at least 1 pixel, and at most the original's width.
+- There are no more versions than the limit. Each is narrower than the original, and no taller.
+- A version's height keeps the original's proportions to the nearest pixel. A half is rounded up,
+  and the height is at least 1.
 - Every listed screen gets the smallest version that's wide enough, or the original if none is.
-- The reported waste is that of the returned versions, and no other set of widths below the
-  original's and within the limit wastes less. The expected waste is its average, rounded up.
-- No version is needless: any set of fewer widths wastes more. Of the sets of the same size that
-  waste the same, it returns the one whose narrowest version is narrowest, and so on up.
-- Reordering the tally, splitting a row's visits between two rows, or adding a row with no visits
-  changes neither the widths nor the waste. A tally with no visits gives no versions and no waste.
-- Allowing more versions never increases the total or the expected waste.
-- It ends, and no sum overflows and no index is out of range. It could still run out of memory or
-  stack, though its one recursion halves its range each time.
+- The total waste is that of the returned versions. The expected waste is its average per visit,
+  rounded up.
+- No other choice of widths wastes less. A choice is any set of widths below the original's that
+  keeps to the limit, and has every required width that's below the original's.
+- No version is needless: any choice of fewer widths wastes more.
+- Of the choices that tie on waste and on their number of widths, the plan is the one whose
+  narrowest version is narrowest, and so on up.
+- A higher limit never raises the picture's total or expected waste.
+- Planning ends, with no overflow and no index out of range. It could still run out of memory or
+  stack.
 
-For every input that `plan_uses` accepts:
-- A screen needs the fewest device pixels that cover its slot, and its box if the use has a shape,
-  but at least 1 and at most the original's width. In a lazy use, a row counts as having no visits
-  just where its slot has no room.
-- It keeps to the limit. Each version is narrower than the original and no taller, and has its
-  height by the same rule as in `plan`.
-- In every use, each row gets the smallest version that's wide enough, or the original if none is.
-  That a file's rows are listed once each and in order is only tested.
-- Each use's share and average are those of the returned versions, and the shares add up to the
-  total. The expected waste is the total's average over the visits that count, rounded up.
-- No other set of widths below the original's and within the limit wastes less over all the uses
-  together. No version is needless, and ties go as in `plan`.
-- Reordering the uses, or dividing a use's rows between two like uses, changes neither the widths
-  nor the whole waste. Dividing one row's visits between them is only tested.
-- Allowing more versions never increases the whole picture's total or expected waste.
-- One use with no shape that isn't lazy gets the widths and the waste that `plan` gives.
-- It ends, and no sum overflows and no index is out of range, though as with `plan` it could run out
-  of memory or stack.
+The tally, in `plan`:
+- Reordering it, splitting a row's visits between two rows, or adding a row with no visits changes
+  neither the widths nor the waste.
+- A tally with no visits gives no versions and no waste.
 
-For every input that `plan_uses_requiring` accepts:
-- The first four points on `plan_uses` hold, and so does the last. So nothing is enlarged, the limit
-  is kept, and the waste and each use's share are those of the returned versions.
-- A required width is one of the versions just if it's below the original's.
-- No other set of widths below the original's that has those, and is within the limit, wastes less.
-  Any such set of fewer widths wastes more, and ties among those sets go as in `plan`.
-- Reordering the list or repeating a width changes neither the widths nor the whole waste.
-- Allowing more versions, or dropping a required width, never increases the whole picture's total or
-  expected waste.
-- An empty list, or one with no width below the original's, gets the widths and the whole waste that
-  `plan_uses` gives.
+Several uses, in `plan_uses` and `plan_uses_requiring`:
+- Each use's share of the waste, and its average, are those of the returned versions. The shares add
+  up to the total.
+- A row's visits are left out if its use is lazy and its slot has no room, and never otherwise.
+- In each use, a file lists the rows that it serves and no others. That it lists them once each and
+  in order is only tested.
 
-The claims state the layout formula and the meaning of waste in their own terms, in slots.stet,
-rules.stet and shares.stet. Nothing checks those against a real browser.
+The list of uses, in `plan_uses`:
+- Reordering the uses, or dividing a use's rows between two uses that are otherwise the same,
+  changes neither the widths nor the picture's waste. Dividing one row's visits between two uses is
+  only tested.
+- A single use that has no shape and isn't lazy gets the widths and the waste that `plan` gives.
+
+Required widths, in `plan_uses_requiring`:
+- Each required width below the original's is a version. One at or above the original's never is.
+- Reordering the list, or repeating a width, changes neither the widths nor the picture's waste.
+- Dropping a required width never raises the picture's total or expected waste.
+- If no required width is below the original's, as with an empty list, the widths and the picture's
+  waste are those that `plan_uses` gives.
 
 ## What's checked at run time
 The ranges in NOTES.md and the list of required widths are checked on every call, and the proofs
@@ -210,8 +209,8 @@ start from input that has passed.
   browser has read it.
 - That bad input is refused with the right message, and that the ends of each range are accepted.
 - That values pass unchanged between Rust and Stet, and the sample site builder.
-- That a million rows can be planned, and that limits of every size stay within 16 MB on 3,000
-  different widths. The times and the memory above were measured by hand.
+- That a million rows can be planned, and that `plan` stays within 16 MB on 3,000 different widths,
+  at a sample of limits from 0 to the largest. The times and the memory above were measured by hand.
 
 As a second opinion on the claims, widths are compared with a model in exact fractions, and plans
 with slow searches of every width, in Stet and in Rust, with and without layout rules.
