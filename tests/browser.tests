@@ -17,7 +17,7 @@ fn minus(left: Fraction, right: Fraction) -> Fraction {
   fraction(left.top * right.bottom - right.top * left.bottom, left.bottom * right.bottom)
 }
 
-type Browser { rest: Text, screen_width: Int }
+type Browser { rest: Text, window: Fraction }
 
 fn Browser.skips(edit self, word: Str) -> Bool {
   @rest = @rest.strip_prefix(word) else return false
@@ -63,7 +63,7 @@ fn Browser.length(edit self) -> Fraction {
 
   number = @number()
   if @skips("vw") {
-    return fraction(number.top * @screen_width, number.bottom * 100)
+    return fraction(number.top * @window.top, number.bottom * @window.bottom * 100)
   }
 
   @needs("px")
@@ -92,15 +92,15 @@ fn Browser.difference(edit self, end: Str) -> Fraction {
 fn Browser.matches(edit self) -> Bool {
   is_min = @skips("(min-width: ")
   if not is_min { @needs("(max-width: ") }
-  beyond = minus(fraction(@screen_width), @length()).top
+  beyond = minus(@window, @length()).top
   @needs(")")
   are_others_met = not @skips(" and ") or @matches()
   are_others_met and if is_min { beyond >= 0 } else { beyond <= 0 }
 }
 
 // The first entry that matches decides. Just the last has no condition, and none is negative.
-fn read_sizes(sizes: Str, screen_width: Int) -> Fraction {
-  var browser = Browser { rest: sizes, screen_width }, matching = List<Fraction>()
+fn read_sizes(sizes: Str, window: Fraction) -> Fraction {
+  var browser = Browser { rest: sizes, window }, matching = List<Fraction>()
   loop {
     is_last = not browser.rest.starts_with("(")
     applies = is_last or browser.matches()
@@ -116,13 +116,14 @@ fn read_sizes(sizes: Str, screen_width: Int) -> Fraction {
   matching[0]
 }
 
+const photo = Dimensions { width: 3000, height: 2000 }
+
 fn sizes_of(original: Dimensions, use: Use) -> Text { plan_uses(original, [use], 1).uses[0].sizes }
 
 test "a grid's sizes gives its column's width, or more for a square box" {
-  photo = Dimensions { width: 3000, height: 2000 }
   grid = Fluid { max_width: 1200, gaps: 60, columns: 3 }
   card = Use { layout: [Rule { slot: :fluid(grid), min_screen: 768 }], screens: [] }
-  screens = [767, 768, 1000, 1920]
+  screens = [fraction(767), fraction(768), fraction(1000), fraction(1920)]
   expect screens.map(width => read_sizes(sizes_of(photo, card), width))
     == [fraction(767), fraction(236), fraction(940, 3), fraction(380)]
 
@@ -131,11 +132,70 @@ test "a grid's sizes gives its column's width, or more for a square box" {
     == [fraction(2301, 2), fraction(354), fraction(470), fraction(570)]
 }
 
+// A width in CSS pixels, which needn't be whole.
+type Length = Decimal(3)
+
+fn expect_sizes(use: Use, windows: [Length], drawn: [Length]) {
+  sizes = sizes_of(photo, use)
+  expect windows.map(window => read_sizes(sizes, fraction(window.units, 1000)))
+    == drawn.map(length => fraction(length.units, 1000))
+}
+
+fn laid_out(layout: [Rule]) -> Use { Use { layout, screens: [] } }
+
+const narrow = Rule { slot: :fixed(100), max_screen: 767 }
+const wide = Rule { slot: :fixed(200), min_screen: 768 }
+
+test "a window between two rules follows the later one" {
+  expect_sizes(laid_out([narrow, wide]), [767, 767.2, 767.999, 768], [100, 200, 200, 200])
+  expect_sizes(laid_out([wide, narrow]), [767, 767.2, 767.999, 768], [100, 100, 100, 200])
+}
+
+test "two rules that meet each get their own version" {
+  screens = [
+    Screen { width: 767, density: 1.25, visits: 1 },
+    Screen { width: 768, density: 1.25, visits: 1 },
+  ]
+  made = plan_uses(photo, [Use { layout: [narrow, wide], screens }], 2)
+  expect made.versions.map(file => (file.width, file.height)) == [(125, 83), (250, 167)]
+  expect made.total_waste == 0
+}
+
+test "between two rules, the slot is worked out from the window's real width" {
+  layout = [
+    Rule { slot: :fixed(100), max_screen: 479 },
+    Rule { slot: :fluid(Fluid { percent: 50 }), min_screen: 480, max_screen: 767 },
+    Rule { slot: :fluid(Fluid { max_width: 1200, gaps: 60, columns: 3 }), min_screen: 768 },
+  ]
+  square = Use { layout, screens: [], shape: Shape { across: 1, down: 1 } }
+  expect_sizes(square, [479, 479.5, 767, 767.5, 768], [150, 359.625, 575.25, 353.75, 354])
+}
+
+test "a rule for every screen doesn't get a window between two earlier rules" {
+  layout = [narrow, Rule { ..wide, max_screen: 1199 }, Rule { slot: :fixed(900) }]
+  expect_sizes(laid_out(layout), [767.5, 1199.5], [200, 900])
+}
+
+test "the windows beside a rule for one width follow the later rules on each side" {
+  single = Rule { slot: :fixed(300), min_screen: 768, max_screen: 768 }
+  layout = [single, narrow, Rule { ..wide, min_screen: 769 }]
+  expect_sizes(laid_out(layout), [767.5, 768, 768.5], [100, 300, 200])
+}
+
+test "rules that overlap, or leave a whole width between them, are written as they're given" {
+  overlapping = laid_out([Rule { ..narrow, slot: :fixed(0) }, Rule { slot: :fixed(400) }])
+  expect sizes_of(photo, overlapping) == "(max-width: 767px) 0px, 400px"
+
+  apart = laid_out([narrow, Rule { ..wide, min_screen: 769 }])
+  expect sizes_of(photo, apart) == "(max-width: 767px) 100px, (min-width: 769px) 200px, 100vw"
+  expect_sizes(apart, [767.5, 768, 768.5], [767.5, 768, 768.5])
+}
+
 fn expect_drawn_widths(original: Dimensions, use: Use, screen_widths: [Int]) {
   sizes = sizes_of(original, use)
   for width in screen_widths.filter_map(width => Pixels.of(width)) {
     drawn = drawn_width(original, use, Screen { width, density: 1, visits: 1 })
-    expect read_sizes(sizes, width) == fraction(drawn.top, drawn.bottom)
+    expect read_sizes(sizes, fraction(width)) == fraction(drawn.top, drawn.bottom)
   }
 }
 
@@ -163,7 +223,7 @@ test "with any rules, sizes gives the width that was planned, at and beside thei
 
   // A lone row's file is just as wide as the plan took it to need.
   made = plan_uses(original, [use], 1)
-  read = read_sizes(made.uses[0].sizes, screen.width)
+  read = read_sizes(made.uses[0].sizes, fraction(screen.width))
   divisor = read.bottom * 10_000
   wanted = (read.top * screen.density.units + divisor - 1) / divisor
   expect (made.versions.first() else original).width == wanted.clamp(1, original.width)
