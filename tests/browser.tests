@@ -2,7 +2,7 @@
 // of the library's helpers, and it panics on text that isn't valid, where a browser would skip it.
 
 import ./layout_model { Fraction, TinyLayout, drawn_width, layout_of }
-import ../layout { Fluid, Pixels, Rule, Screen }
+import ../layout { Fluid, Pixels, Rule, Screen, shown_width }
 import ../picture { Dimensions }
 import ../srcset { plan_uses }
 import ../usage { Shape, Use }
@@ -191,12 +191,16 @@ test "rules that overlap, or leave a whole width between them, are written as th
   expect_sizes(apart, [767.5, 768, 768.5], [767.5, 768, 768.5])
 }
 
-fn expect_drawn_widths(original: Dimensions, use: Use, screen_widths: [Int]) {
+fn expect_drawn_widths(original: Dimensions, use: Use, windows: [Fraction]) {
   sizes = sizes_of(original, use)
-  for width in screen_widths.filter_map(width => Pixels.of(width)) {
-    drawn = drawn_width(original, use, Screen { width, density: 1, visits: 1 })
-    expect read_sizes(sizes, fraction(width)) == fraction(drawn.top, drawn.bottom)
+  for window in windows {
+    drawn = drawn_width(original, use, window)
+    expect read_sizes(sizes, window) == fraction(drawn.top, drawn.bottom)
   }
+}
+
+fn whole_windows(widths: [Int]) -> List<Fraction> {
+  widths.filter_map(width => Pixels.of(width)).map(width => fraction(width))
 }
 
 test "with overlapping rules, sizes gives the drawn width on every small screen" (
@@ -205,7 +209,7 @@ test "with overlapping rules, sizes gives the drawn width on every small screen"
   shape: Shape?,
 ) {
   use = Use { layout: layout_of(rules), screens: [], shape }
-  expect_drawn_widths(original, use, List.filled_by(21, at => at + 1))
+  expect_drawn_widths(original, use, whole_windows(List.filled_by(21, at => at + 1)))
 }
 
 type AnyLayout = List<Rule> where it.size <= 8
@@ -219,7 +223,8 @@ test "with any rules, sizes gives the width that was planned, at and beside thei
   set_time_limit(120s)
   use = Use { layout, screens: [Screen { ..screen, visits: 1 }], shape }
   ends = layout.flat_map(rule => [Int(rule.min_screen), Int(rule.max_screen else 0)])
-  expect_drawn_widths(original, use, ends.flat_map(end => [end - 1, end, end + 1]) + [screen.width])
+  widths = ends.flat_map(end => [end - 1, end, end + 1]) + [screen.width]
+  expect_drawn_widths(original, use, whole_windows(widths))
 
   // A lone row's file is just as wide as the plan took it to need.
   made = plan_uses(original, [use], 1)
@@ -227,4 +232,77 @@ test "with any rules, sizes gives the width that was planned, at and beside thei
   divisor = read.bottom * 10_000
   wanted = (read.top * screen.density.units + divisor - 1) / divisor
   expect (made.versions.first() else original).width == wanted.clamp(1, original.width)
+}
+
+type Thousandths = Int where 1 <= it <= 999
+
+test "on every small zoomed window, sizes follows the later of the rules on either side" (
+  original: Dimensions,
+  rules: TinyLayout,
+  shape: Shape?,
+  beyond: Thousandths,
+) {
+  use = Use { layout: layout_of(rules), screens: [], shape }
+  expect_drawn_widths(original, use, List.filled_by(22, at => fraction(at * 1000 + beyond, 1000)))
+}
+
+// Ranges among a few neighboring widths, so that they often meet, repeat and hide each other.
+type Offset = u32 where it <= 4
+type Ranges = List<(Offset?, Offset?)> where it.size <= 8
+
+// Each rule has a slot of its own, so a width shows which rule gave it.
+fn crowded_layout(ranges: Ranges, origin: u32) -> List<Rule> {
+  List.filled_by(ranges.size, at => {
+    (from, to) = ranges[at]
+    min_screen = from.map(offset => origin + offset) else 0
+    max_screen = to.map(offset => max(origin + offset, min_screen))
+    Rule { slot: :fixed(u32(100 + at)), min_screen, max_screen }
+  })
+}
+
+test "however rules meet, and in any order, each window near them follows the right one" (
+  ranges: Ranges,
+) {
+  for origin in [0, 767, Int(u32.max_value()) - 4] {
+    windows = List.filled_by(13, halves => fraction(2 * max(origin - 1, 0) + halves, 2))
+    expect_drawn_widths(photo, laid_out(crowded_layout(ranges, u32(origin))), windows)
+  }
+}
+
+// This is worded from a visitor's side, without the model or its choice between two rules.
+test "a zoomed window only gets a slot that one of the two nearest screens has" (ranges: Ranges) {
+  layout = crowded_layout(ranges, 767)
+  sizes = sizes_of(photo, laid_out(layout))
+  for below in 766..=771 {
+    window = fraction(2 * below + 1, 2)
+    nearest = [below, below + 1].map(width => {
+      shown = shown_width(layout, Screen { width: Pixels(width), density: 1, visits: 1 })
+      fills_the_screen = shown == width
+      if fills_the_screen { window } else { fraction(shown) }
+    })
+
+    expect nearest.has(read_sizes(sizes, window))
+  }
+}
+
+test "unless a rule ends just before another starts, each entry is what its rule has alone" (
+  ranges: Ranges,
+) {
+  var layout = List<Rule>(), entries = List<Text>()
+  for rule in crowded_layout(ranges, 767) {
+    meets = layout.any(other => ends_just_before(rule, other) or ends_just_before(other, rule))
+    if meets { continue }
+
+    layout.push(rule)
+    entries.push(sizes_of(photo, laid_out([rule])).trim_suffix(", 100vw"))
+  }
+
+  entries.push("100vw")
+  last =
+    entries.find_where(entry => not entry.starts_with("(")) else panic("100vw has no condition")
+  expect sizes_of(photo, laid_out(layout)) == entries[..last + 1].join(", ")
+}
+
+fn ends_just_before(left: Rule, right: Rule) -> Bool {
+  left.max_screen is some(most) and Int(most) + 1 == right.min_screen
 }

@@ -10,13 +10,17 @@ fn whole(number: u32) -> Fraction { Fraction { top: number, bottom: 1 } }
 
 fn Fraction.is_below(self, other: Fraction) -> Bool { @top * other.bottom < other.top * @bottom }
 
-fn css_width(slot: Slot, screen: Screen) -> Fraction {
+fn css_width(slot: Slot, window: Fraction) -> Fraction {
   fluid = match slot {
     :fixed(width) => return whole(width)
     :fluid(fluid) => fluid
   }
 
-  var container = Fraction { top: i128(screen.width) * fluid.percent.units, bottom: 100 * 100 }
+  var container = Fraction {
+    top: window.top * fluid.percent.units,
+    bottom: window.bottom * 100 * 100,
+  }
+
   if fluid.max_width is some(most) and whole(most).is_below(container) { container = whole(most) }
   if container.is_below(whole(fluid.gaps)) { return whole(0) }
 
@@ -26,16 +30,29 @@ fn css_width(slot: Slot, screen: Screen) -> Fraction {
   }
 }
 
-pub fn slot_width(layout: [Rule], screen: Screen) -> Fraction {
+// Returns the position of the rule that decides a whole width. Filling the screen counts as last.
+fn deciding_position(layout: [Rule], width: i128) -> Int {
   // Going backward, each rule that applies overrides those after it.
-  var css = whole(screen.width)
-  for rule in reverse layout {
-    if screen.width < rule.min_screen { continue }
-    if rule.max_screen is some(most) and screen.width > most { continue }
-    css = css_width(rule.slot, screen)
+  var deciding = layout.size
+  for at, rule in reverse layout {
+    if width < rule.min_screen { continue }
+    if rule.max_screen is some(most) and width > most { continue }
+    deciding = at
   }
 
-  css
+  deciding
+}
+
+// A window between two whole widths follows the later of the rules that decide them.
+fn slot_in_window(layout: [Rule], window: Fraction) -> Fraction {
+  below = window.top / window.bottom
+  above = below + Int(window.top % window.bottom != 0)
+  later = max(deciding_position(layout, below), deciding_position(layout, above))
+  if layout.get(later) is some(rule) { css_width(rule.slot, window) } else { window }
+}
+
+pub fn slot_width(layout: [Rule], screen: Screen) -> Fraction {
+  slot_in_window(layout, whole(screen.width))
 }
 
 fn in_device_pixels(css: Fraction, screen: Screen) -> i128 {
@@ -49,8 +66,8 @@ pub fn model_width(layout: [Rule], screen: Screen) -> Int {
 }
 
 // Returns the width in CSS pixels at which a use draws the picture.
-pub fn drawn_width(original: Dimensions, use: Use, screen: Screen) -> Fraction {
-  slot = slot_width(use.layout, screen)
+pub fn drawn_width(original: Dimensions, use: Use, window: Fraction) -> Fraction {
+  slot = slot_in_window(use.layout, window)
   shape = use.shape else return slot
   covering = Fraction {
     top: slot.top * shape.down * original.width,
@@ -66,7 +83,8 @@ pub fn drawn_width(original: Dimensions, use: Use, screen: Screen) -> Fraction {
 }
 
 pub fn model_need(original: Dimensions, use: Use, screen: Screen) -> Int {
-  Int(min(max(in_device_pixels(drawn_width(original, use, screen), screen), 1), original.width))
+  drawn = drawn_width(original, use, whole(screen.width))
+  Int(min(max(in_device_pixels(drawn, screen), 1), original.width))
 }
 
 // A rule for screens up to about 10 pixels wide, so that ranges overlap and widths meet their ends.
