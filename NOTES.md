@@ -19,9 +19,11 @@
 5. The reported waste, and each use's share of it, is what the listed visitors really download
    beyond what they need.
 6. Allowing one more version never increases the whole picture's waste. One use's share may rise.
-7. A use's `sizes` gives the very width that its plan assumed.
+7. On every whole width, a use's `sizes` gives the very width that its plan assumed.
 8. Each required width below the original's is one of the versions, even if no visit needs it, and
    counts toward the limit.
+9. On any window, `sizes` gives the drawn width under a rule that decides a whole width less than a
+   pixel away, or fills the screen if such a width has no rule.
 
 ## Other rules that a user would notice
 - A screen that shows the picture wider than the original needs just the original, and wastes
@@ -44,6 +46,8 @@
   with no visits at all, or an empty list of uses, gives only the required versions, and no waste.
 - A height that falls on a half is rounded up.
 - A rule's range includes both its ends, and `min_screen` can't be above `max_screen`.
+- In `sizes`, a rule that meets an earlier one reaches a pixel into it. After a rule that ends at
+  767, one that starts at 768 is written `(min-width: 767px)`. Other rules are written as given.
 - A density or a percent counts exactly as it's given, so rounding one can move a need by a pixel. A
   screen 1152 wide at five thirds needs 1920, but at 1.6667 it needs 1921, which may get a version
   of its own.

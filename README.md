@@ -129,9 +129,11 @@ hosts/rust is a small site builder that reads its tally from a file:
 - **A required width at or above the original's** gets no version and leaves its place to another,
   since nothing is enlarged. If you don't find a required width in `versions`, use the original.
 - **`sizes`** goes into the attribute as it stands. On any whole screen width it gives exactly the
-  drawn width, by CSS's `calc`, `min` and `max`. A zoomed window can have a width such as 767.5,
-  which is in neither a rule that ends at 767 nor one that starts at 768, so it would get the last
-  entry. To avoid that, let the later rule overlap the earlier one.
+  drawn width, by CSS's `calc`, `min` and `max`.
+- **A zoomed window** can have a width between two whole ones, such as 767.2. Of the rules that
+  decide 767 and 768, `sizes` then follows the one that comes later in the layout, and filling the
+  screen counts as last. The slot is worked out from the window's real width. So rules needn't
+  overlap.
 - **Bad input,** such as a width or a density of 0, is an `InvalidArgument` error that names the
   broken rule and its place, such as `uses[1].screens[2]`. NOTES.md has the ranges.
 
@@ -204,9 +206,9 @@ The ranges in NOTES.md and the list of required widths are checked on every call
 start from input that has passed.
 
 ## What's only tested
-- That a use's `sizes` is valid, and gives the width that its plan assumed. A strict reader in
-  tests/browser.tests works it out in exact fractions, for generated layouts and shapes. No real
-  browser has read it.
+- That a use's `sizes` is valid, gives the width that its plan assumed, and follows the right rule
+  on a zoomed window. A strict reader in tests/browser.tests works it out in exact fractions, for
+  generated layouts and shapes. No real browser has read it.
 - That bad input is refused with the right message, and that the ends of each range are accepted.
 - That values pass unchanged between Rust and Stet, and the sample site builder.
 - That a million rows can be planned, and that `plan` stays within 16 MB on 3,000 different widths,
@@ -222,6 +224,7 @@ Shared plans are compared with a slow search in Stet, and those with required wi
 | srcset.stet | `plan`, `plan_uses` and `plan_uses_requiring`, and their claims |
 | layout.stet, picture.stet | How wide a picture appears, and its size when it's scaled |
 | usage.stet, sizes.stet | What one use's visitors need, and its `sizes` text |
+| zoom.stet | Closing the gaps between rules, for zoomed windows |
 | required.stet | Which of a site's required widths become a picture's versions |
 | candidates.stet, search.stet | The widths worth generating, and the best choice of them |
 | delivery.stet | Each screen's file, and the waste |

@@ -1,12 +1,13 @@
 // Writes a layout as the text of HTML's `sizes` attribute.
 
 import ./layout { Fluid, Rule, Slot, Widening }
+import ./zoom { close_gaps }
 
 // Returns text that gives the exact width in CSS pixels at which the picture is drawn. It leaves
 // every division to the browser, so that nothing is rounded.
 pub fn sizes_text(layout: [Rule], widening: Widening) -> Text {
   var entries = ""
-  for rule in layout {
+  for rule in close_gaps(layout) {
     length = css_length(rule.slot, widening)
 
     // Only the last entry may have no condition, and no screen would get past this one.

@@ -13,8 +13,8 @@ test "each rule is an entry, and the screen's width comes last" {
   ]
   expect sizes_text(layout, no_widening)
     == "(max-width: 399px) 0px, "
-      + "(min-width: 400px) and (max-width: 767px) 33.3vw, "
-      + "(min-width: 768px) calc(max(min(100vw, 1200px) - 60px, 0px) / 3), 100vw"
+      + "(min-width: 399px) and (max-width: 767px) 33.3vw, "
+      + "(min-width: 767px) calc(max(min(100vw, 1200px) - 60px, 0px) / 3), 100vw"
 }
 
 test "a rule for every screen is the last entry" {
