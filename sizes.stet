@@ -20,10 +20,12 @@ pub fn sizes_text(layout: [Rule], widening: Widening) -> Text {
 
 // Returns none if the rule applies to every screen.
 fn media_condition(rule: Rule) -> Text? {
-  var tests = List<Text>()
-  if rule.min_screen > 0 { tests.push("(min-width: {rule.min_screen}px)") }
-  if rule.max_screen is some(most) { tests.push("(max-width: {most}px)") }
-  if tests.is_empty() { none } else { tests.join(" and ") }
+  match (rule.min_screen, rule.max_screen) {
+    (0, none) => none
+    (0, some(most)) => "(max-width: {most}px)"
+    (least, none) => "(min-width: {least}px)"
+    (least, some(most)) => "(min-width: {least}px) and (max-width: {most}px)"
+  }
 }
 
 fn css_length(slot: Slot, widening: Widening) -> Text {
