@@ -158,6 +158,11 @@ How wide a picture appears, as `shown_width` gives it:
 - At a density of 1, a picture that fills the screen needs exactly the screen's width.
 - `shown_width` doesn't panic.
 
+The list of rules that a use's `sizes` is written from, though not the writing of it:
+- On every whole screen width, the same rule decides as in the layout, or none does in either.
+- A window between two whole widths gets the later of the rules that decide those two, or no rule
+  if either has none.
+
 Every plan, from `plan`, `plan_uses` or `plan_uses_requiring`:
 - A screen needs the fewest device pixels that fill its slot, and cover its box if the use has a
   shape. The need is at least 1 pixel, and at most the original's width.

@@ -1,4 +1,4 @@
-// The terms that `shown_width`'s claims are stated in. None of this is built.
+// The terms that the claims about a layout are stated in. None of this is built.
 //
 // They follow README.md's words, and on purpose share no helper or constant with the code. Nothing
 // is divided here, so nothing is rounded.
@@ -15,6 +15,16 @@ pub spec fn decides(layout: [Rule], at: Int, screen: Screen) -> Bool {
   0 <= at < layout.size
     and is_in_range(layout[at], screen)
     and every earlier in 0..at { not is_in_range(layout[earlier], screen) }
+}
+
+// Whether a rule's range has every width from `low` to `high`, whole or not.
+pub spec fn reaches_across(rule: Rule, low: Int, high: Int) -> Bool {
+  rule.min_screen <= low and not (rule.max_screen is some(most) and most < high)
+}
+
+// The position of the first rule that does. If none does, it's the position after the last.
+pub spec fn first_across(layout: [Rule], low: Int, high: Int) -> Int {
+  layout.find_where(rule => reaches_across(rule, low, high)) else layout.size
 }
 
 // Whether so many device pixels span `length / shares` CSS pixels. A density counts in 10,000ths.
