@@ -146,6 +146,15 @@ test "a required width serves screens in place of one that's a little narrower" 
   expect made.total_waste == 23_700_000 and made.expected_waste == 29_625
 }
 
+test "a density counts exactly as it's given, so five thirds has to be rounded down" {
+  rounded_down = Use { layout: [], screens: [row(1152, 1.6666, 100)] }
+  down = plan_uses_requiring(photo, [rounded_down], each(1, 2), [1920])
+  expect down.files() == ["1920x1280"] and down.rows(0) == [[0], []] and down.total_waste == 0
+
+  rounded_up = Use { layout: [], screens: [row(1152, 1.6667, 100)] }
+  expect plan_uses_requiring(photo, [rounded_up], 2, [1920]).files() == ["1920x1280", "1921x1281"]
+}
+
 test "a required width counts toward the limit" {
   made = plan_uses_requiring(photo, [hero], 1, [1200])
   expect made.files() == ["1200x800"] and made.rows(0) == [[0], [1]]

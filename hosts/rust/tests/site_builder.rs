@@ -14,10 +14,14 @@ fn site_builder(args: &[&str]) -> Output {
 }
 
 /// Runs it on a tally with this text. Tests run at the same time, so each uses its own name.
-fn run_on(name: &str, tally: &str) -> Output {
+fn run_with_limit(name: &str, tally: &str, limit: &str) -> Output {
     let path = format!("{}/{name}", env!("CARGO_TARGET_TMPDIR"));
     fs::write(&path, tally).unwrap();
-    site_builder(&[&path, "3"])
+    site_builder(&[&path, limit])
+}
+
+fn run_on(name: &str, tally: &str) -> Output {
+    run_with_limit(name, tally, "3")
 }
 
 #[track_caller]
@@ -105,7 +109,7 @@ fn it_names_the_line_of_a_screen_with_no_width() {
 fn it_names_the_line_whichever_field_is_bad() {
     let bad_values = [
         ["", "wide", "-1", "0", "2147483648"],
-        ["", "1.00001", "-1", "0", "1000.0001"],
+        ["", "0.00001", "-1", "0", "1000.0001"],
         ["", "many", "-1", "1.5", "18446744073709551616"],
     ];
     for (column, values) in bad_values.into_iter().enumerate() {
@@ -120,5 +124,58 @@ fn it_names_the_line_whichever_field_is_bad() {
             assert!(error.contains(&place), "{error}");
             assert_eq!((output.status.code(), output.stdout.len()), (Some(1), 0));
         }
+    }
+}
+
+/// Returns what's printed for the hero, which fills the screen: a line for each of its files.
+#[track_caller]
+fn hero_files(name: &str, rows: &[String], limit: &str) -> Vec<String> {
+    let output = run_with_limit(name, &format!("width,density,visits\n{}", rows.join("\n")), limit);
+    assert_eq!(String::from_utf8(output.stderr).unwrap(), "");
+    let printed = String::from_utf8(output.stdout).unwrap();
+    printed.lines().skip(1).map_while(|line| line.strip_prefix("  ")).map(String::from).collect()
+}
+
+#[test]
+fn a_display_at_five_thirds_gets_its_own_width() {
+    assert_eq!(
+        hero_files("thirds.csv", &["1152,1.6666666269302368,100".into()], "1"),
+        ["generate 1920x1080 for 1152@1.6666x", "original 3200x1800 for no listed screen"]
+    );
+}
+
+#[track_caller]
+fn assert_reads_density(name: &str, reported: &str, read: &str) {
+    let files = hero_files(name, &[format!("390,{reported},1")], "0");
+    assert_eq!(files, [format!("original 3200x1800 for 390@{read}x")], "{reported}");
+}
+
+#[test]
+fn a_density_is_rounded_to_six_places_and_then_loses_two() {
+    for (reported, read) in [
+        ("1.6666666269302368", "1.6666"),
+        ("0.8999999761581421", "0.9"),
+        ("1.100000023841858", "1.1"),
+        ("1.3333333730697632", "1.3333"),
+        ("1.00001", "1"),
+        ("2.625", "2.625"),
+        ("2625e-3", "2.625"),
+        ("1.666666626930236816E+00", "1.6666"),
+    ] {
+        assert_reads_density("places.csv", reported, read);
+    }
+}
+
+#[test]
+fn the_range_of_a_density_is_checked_after_it_is_rounded() {
+    assert_reads_density("range.csv", "0.0000995", "0.0001");
+    assert_reads_density("range.csv", "1000.0000994", "1000");
+
+    let too_low = ["0.00001", "0.0000994", "-0.0000999", "-1", "1e-300"];
+    let too_high = ["1000.0000995", "1000.0001", "922337203685.4775", "1e300", "inf"];
+    for density in too_low.into_iter().chain(too_high).chain(["NaN", "", "1.00000000x"]) {
+        let output = run_on("range.csv", &format!("width,density,visits\n1,1,1\n1,{density},1\n"));
+        assert!(String::from_utf8(output.stderr).unwrap().contains("line 3: "), "{density}");
+        assert_eq!((output.status.code(), output.stdout.len()), (Some(1), 0));
     }
 }
