@@ -179,3 +179,42 @@ fn the_range_of_a_density_is_checked_after_it_is_rounded() {
         assert_eq!((output.status.code(), output.stdout.len()), (Some(1), 0));
     }
 }
+
+#[test]
+fn a_window_that_fills_a_display_needs_just_its_width_at_any_zoom() {
+    let scales = [100, 125, 150, 175, 200, 225, 250, 300];
+    let zooms = [(1, 3), (1, 2), (2, 3), (3, 4), (4, 5), (9, 10), (1, 1), (11, 10), (4, 3), (5, 3)];
+    for display in [1080, 1280, 1320, 1440, 1680, 1920, 2560, 2880] {
+        // A browser keeps the density in 32 bits. A tally only has windows of whole widths.
+        let rows: Vec<String> = (scales.iter())
+            .flat_map(|scale| zooms.map(|(times, over)| (scale * times, 100 * over)))
+            .filter(|(times, over)| display * over % times == 0)
+            .map(|(times, over)| (display * over / times, times as f32 / over as f32))
+            .map(|(window, density)| format!("{window},{},1", f64::from(density)))
+            .collect();
+
+        let files = hero_files("zoomed.csv", &rows, "100");
+        let [version, original] = &files[..] else { panic!("{files:?}") };
+        assert!(version.starts_with(&format!("generate {display}x")), "{version}");
+        assert_eq!(original, "original 3200x1800 for no listed screen");
+    }
+}
+
+#[test]
+fn a_density_gains_in_its_fourth_place_only_from_995_in_the_next_three() {
+    let endings = [("", 0), ("5", 0), ("99", 0), ("99499999", 0), ("995", 1), ("99999999", 1)];
+    let (mut rows, mut expected) = (vec![], vec![]);
+    for units in (1..30_000).chain(9_999_000..10_000_000) {
+        for (ending, gain) in endings {
+            rows.push(format!("1,{}.{:04}{ending},1", units / 10_000, units % 10_000));
+            expected.push(format!("1@{}x", f64::from(units + gain) / 10_000.0));
+        }
+    }
+
+    let files = hero_files("endings.csv", &rows, "0");
+    let read: Vec<_> = files[0].split(' ').skip(3).collect();
+    assert_eq!(read.len(), rows.len());
+    for (at, row) in rows.iter().enumerate() {
+        assert_eq!(read[at], expected[at], "{row}");
+    }
+}
