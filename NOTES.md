@@ -48,13 +48,14 @@
 - A rule's range includes both its ends, and `min_screen` can't be above `max_screen`.
 - In `sizes`, a rule that meets an earlier one reaches a pixel into it. After a rule that ends at
   767, one that starts at 768 is written `(min-width: 767px)`. Other rules are written as given.
-- A density or a percent counts exactly as it's given, so rounding one can move a need by a pixel. A
-  screen 1152 wide at five thirds needs 1920, but at 1.6667 it needs 1921, which may get a version
-  of its own.
+- The library counts a density or a percent exactly as it's given, so rounding one can move a need
+  by a pixel. A screen 1152 wide needs 1920 at 1.6666, but at 1.6667 it needs 1921, which may get a
+  version of its own.
+- The sample builder rounds a density by README.md's rule, with a half going up, and checks its
+  range after that. So it reads 1000.00001 as 1000, and refuses 0.00001.
 - These ranges keep the arithmetic exact. A picture's sides and a screen's width are from 1 to
-  2^31 - 1. A density is above 0 and at most 1000, with up to four decimal places, so round what a
-  browser reports to four. A percent is from 0 to 10,000, with up to two places. There's at least
-  one column. A shape's sides are from 1 to 10,000. The visits of all the uses add up to less than
-  2^63, counting those that a lazy use hides.
+  2^31 - 1. A density is above 0 and at most 1000, with up to four decimal places. A percent is from
+  0 to 10,000, with up to two places. There's at least one column. A shape's sides are from 1 to
+  10,000. The visits of all the uses add up to less than 2^63, counting those that a lazy use hides.
 - One bad row, rule or shape, or a required width of 0, refuses the whole call, and the error says
   where it is.

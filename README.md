@@ -109,6 +109,10 @@ hosts/rust is a small site builder that reads its tally from a file:
   if none does, the picture fills the screen. A slot is a fixed number of CSS pixels, or
   `(min(percent vw, max_width) - gaps) / columns`. `shown_width` gives the result in device pixels,
   rounded up.
+- **A density** has up to four decimal places, and counts exactly as it's given. Round what the
+  browser reports to six places, then drop the last two, as the sample builder does. So
+  1.6666666269302368 becomes 1.6666, and 0.8999999761581421 becomes 0.9. This can still leave a need
+  a pixel short.
 - **The original** is always published, and doesn't count toward the limit. List it in your `srcset`
   after the versions. `plan.original.screens` has the screens that get it.
 - **Waste** is the pixels (width times height) of the file that a screen gets, less those of a file

@@ -2,7 +2,7 @@
 use std::io::{self, Write};
 use std::{env, error::Error, fs, path::Path, process::ExitCode};
 use stet_srcset::{plan, plan_uses, shown_width, Dimensions, Fluid, Picture, Plan, Rule, Screen};
-use stet_srcset::{Shape, SharedPlan, Slot, Use, Version};
+use stet_srcset::{Density, Shape, SharedPlan, Slot, Use, Version};
 
 fn main() -> ExitCode {
     match run() {
@@ -87,11 +87,21 @@ fn parse_screen(line: &str) -> Result<Screen, Box<dyn Error>> {
         return Err("expected three fields".into());
     };
     let screen =
-        Screen { width: width.parse()?, density: density.parse()?, visits: visits.parse()? };
+        Screen { width: width.parse()?, density: parse_density(density)?, visits: visits.parse()? };
 
     // Any call checks a screen's ranges. Making one here lets the error name the line.
     shown_width(&[], &screen)?;
     Ok(screen)
+}
+
+/// Rounds what a browser reports to six places, and then drops the last two.
+fn parse_density(text: &str) -> Result<Density, Box<dyn Error>> {
+    // A float prints with no exponent. Its digits are rounded, since scaling it could move a half.
+    let digits = text.parse::<f64>()?.to_string();
+    let (whole, fraction) = digits.split_once('.').unwrap_or((&digits, ""));
+    let seven_places: i64 = format!("{whole}{fraction:0<7.7}").parse()?;
+    let six_places = seven_places / 10 + i64::from(seven_places % 10 >= 5);
+    Ok(Density::from_units(six_places / 100))
 }
 
 fn print_plan(name: &str, plan: &Plan, screens: &[Screen]) -> io::Result<()> {
