@@ -1,14 +1,5 @@
 # Notes
 
-## Open questions
-- What should a picture get when a required width is wider than its original? The ticket makes each
-  required width a version, but SPEC.md enlarges nothing, and one list serves a whole site. So that
-  width gets no version and uses none of the limit, and the picture isn't refused. A site that must
-  have that exact width has to enlarge the original itself.
-- Should a required width that's exactly the original's be listed as a version? It's treated as
-  above, since the original is already published at that width, every version is narrower than the
-  original, and a `srcset` can't list one width twice.
-
 ## Rules that must always hold
 1. No picture is enlarged beyond its original, in width or in height.
 2. In every use, every listed screen gets exactly one file: the smallest chosen version that's wide
@@ -24,6 +15,8 @@
    counts toward the limit.
 9. On any window, `sizes` gives the drawn width under a rule that decides a whole width less than a
    pixel away, or fills the screen if such a width has no rule.
+10. A required width at or above the original's gets no version, uses none of the limit, and isn't
+    listed in the answer. The whole list still counts when it's checked against the limit.
 
 ## Other rules that a user would notice
 - A screen that shows the picture wider than the original needs just the original, and wastes
@@ -40,8 +33,7 @@
   and then the one whose narrowest version is narrowest, and so on up. The order of the tally or of
   the uses doesn't matter, and nor does splitting a tally between two like uses.
 - The order of the required widths doesn't matter, and a repeated one counts once. A list with more
-  different widths than the limit is refused. That count includes those that are too wide for the
-  picture, so a site's list is refused for all its pictures or for none.
+  different widths than the limit is refused, for all of a site's pictures or for none (see 10).
 - A row with no visits gets a file, but doesn't affect the choice. Repeated rows add up. A tally
   with no visits at all, or an empty list of uses, gives only the required versions, and no waste.
 - A height that falls on a half is rounded up.

@@ -130,8 +130,9 @@ hosts/rust is a small site builder that reads its tally from a file:
 - **A required width** is one of the versions even if no visit needs it, and counts toward the
   limit. The list's order doesn't matter, and a repeated width counts once. A list that has a 0, or
   more different widths than the limit, is refused.
-- **A required width at or above the original's** gets no version and leaves its place to another,
-  since nothing is enlarged. If you don't find a required width in `versions`, use the original.
+- **A required width at or above the original's** gets no version, uses none of the limit and isn't
+  listed in the answer, since nothing is enlarged. Use the original in its place. The whole list
+  still counts when it's checked against the limit.
 - **`sizes`** goes into the attribute as it stands. On any whole screen width it gives exactly the
   drawn width, by CSS's `calc`, `min` and `max`.
 - **A zoomed window** can have a width between two whole ones, such as 767.2. Of the rules that
