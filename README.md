@@ -147,7 +147,16 @@ second for a million. The search's time grows with the number of different neede
 limit, and its memory with that number times the limit's square root. Choosing 7,700 of 8,000 widths
 takes 5 seconds and 25 MB. `plan_uses` takes a quarter of a second for a million rows in ten uses.
 Its answer grows with the uses times the versions, so 1,000 uses of 7,700 versions take 600 MB.
-A required width costs the search no more than another needed width does.
+A required width costs the search no more than another needed width does. The `sizes` of a layout
+with 50,000 rules takes 5 to 10 ms.
+
+## Limits
+- Two uses on one page count as two downloads, though a browser fetches a shared file once. So a
+  plan that reports less waste can make that page download more.
+- A screen or a page with no visits yet can get the original. Give each likely screen one visit, or
+  require a few widths.
+- A version may fit with nothing to spare, so a browser's own rounding could take the next file up.
+  No real browser has been tried.
 
 ## What's proved
 These rules hold for every input that a call accepts. The claims state the layout formula and the
@@ -220,7 +229,8 @@ start from input that has passed.
   on a zoomed window. A strict reader in tests/browser.tests works it out in exact fractions, for
   generated layouts and shapes. No real browser has read it.
 - That bad input is refused with the right message, and that the ends of each range are accepted.
-- That values pass unchanged between Rust and Stet, and the sample site builder.
+- That values pass unchanged between Rust and Stet, and the sample site builder, including how it
+  rounds a density.
 - That a million rows can be planned, and that `plan` stays within 16 MB on 3,000 different widths,
   at a sample of limits from 0 to the largest. The times and the memory above were measured by hand.
 
