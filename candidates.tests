@@ -1,12 +1,10 @@
+import ./tests/samples { row }
+
 const square = Picture { width: 100, height: 100, layout: [] }
 const nothing_yet = Candidate { width: 0, area: 0, visits: 0 }
 
 test "screens that need the same width share a candidate, which counts the narrower ones too" {
-  screens = [
-    Screen { width: 40, density: 1, visits: 1 },
-    Screen { width: 10, density: 1, visits: 2 },
-    Screen { width: 20, density: 2, visits: 4 },
-  ]
+  screens = [row(40, 1, 1), row(10, 1, 2), row(20, 2, 4)]
   expect find_candidates(square, screens, []) == [
     nothing_yet,
     Candidate { width: 10, area: 100, visits: 2 },
@@ -15,20 +13,12 @@ test "screens that need the same width share a candidate, which counts the narro
 }
 
 test "a screen with no visits, or one that needs the original, adds no candidate" {
-  screens = [
-    Screen { width: 40, density: 1, visits: 0 },
-    Screen { width: 100, density: 1, visits: 5 },
-    Screen { width: 90, density: 2, visits: 5 },
-  ]
+  screens = [row(40, 1, 0), row(100, 1, 5), row(90, 2, 5)]
   expect find_candidates(square, screens, []) == [nothing_yet]
 }
 
 test "a required width is one candidate, whether or not a screen needs it" {
-  screens = [
-    Screen { width: 40, density: 1, visits: 1 },
-    Screen { width: 10, density: 1, visits: 2 },
-    Screen { width: 20, density: 1, visits: 0 },
-  ]
+  screens = [row(40, 1, 1), row(10, 1, 2), row(20, 1, 0)]
   expect find_candidates(square, screens, [10, 20, 50]) == [
     nothing_yet,
     Candidate { width: 10, area: 100, visits: 2 },

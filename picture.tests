@@ -1,3 +1,5 @@
+import ./tests/samples { row }
+
 fn sized(width: Pixels, height: Pixels) -> Picture { Picture { width, height, layout: [] } }
 
 test "a height is rounded to the nearest pixel, and up from a half" {
@@ -14,7 +16,7 @@ test "at its own width a picture has its own height" (width: Pixels, height: Pix
 }
 
 test "a screen needs at least a pixel, and at most the original" {
-  phone = Screen { width: 390, density: 3, visits: 1 }
+  phone = row(390, 3, 1)
   expect sized(2000, 1000).needed_width(phone) == 1170
   expect sized(800, 600).needed_width(phone) == 800
 

@@ -2,6 +2,7 @@
 // of the library's helpers, and it panics on text that isn't valid, where a browser would skip it.
 
 import ./layout_model { Fraction, TinyLayout, drawn_width, layout_of }
+import ./samples { photo, row }
 import ../layout { Fluid, Pixels, Rule, Screen, shown_width }
 import ../picture { Dimensions }
 import ../srcset { plan_uses }
@@ -116,8 +117,6 @@ fn read_sizes(sizes: Str, window: Fraction) -> Fraction {
   matching[0]
 }
 
-const photo = Dimensions { width: 3000, height: 2000 }
-
 fn sizes_of(original: Dimensions, use: Use) -> Text { plan_uses(original, [use], 1).uses[0].sizes }
 
 test "a grid's sizes gives its column's width, or more for a square box" {
@@ -152,10 +151,7 @@ test "a window between two rules follows the later one" {
 }
 
 test "two rules that meet each get their own version" {
-  screens = [
-    Screen { width: 767, density: 1.25, visits: 1 },
-    Screen { width: 768, density: 1.25, visits: 1 },
-  ]
+  screens = [row(767, 1.25, 1), row(768, 1.25, 1)]
   made = plan_uses(photo, [Use { layout: [narrow, wide], screens }], 2)
   expect made.versions.map(file => (file.width, file.height)) == [(125, 83), (250, 167)]
   expect made.total_waste == 0
@@ -276,7 +272,7 @@ test "a zoomed window only gets a slot that one of the two nearest screens has" 
   for below in 766..=771 {
     window = fraction(2 * below + 1, 2)
     nearest = [below, below + 1].map(width => {
-      shown = shown_width(layout, Screen { width: Pixels(width), density: 1, visits: 1 })
+      shown = shown_width(layout, row(Pixels(width), 1, 1))
       fills_the_screen = shown == width
       if fills_the_screen { window } else { fraction(shown) }
     })
