@@ -1,7 +1,8 @@
 // Compares plans with a slow model that tries every set of widths. It calls none of the library's
 // helpers.
 
-import ./layout_model { TinyLayout, layout_of, model_width }
+import ./layout_model { model_width }
+import ./layouts { TinyLayout, layout_of }
 import ../layout { Density, Pixels, Rule, Screen }
 import ../picture { Picture }
 import ../srcset { plan }

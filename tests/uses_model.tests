@@ -2,7 +2,8 @@
 // library's helpers.
 
 import random
-import ./layout_model { TinyLayout, layout_of, model_need, slot_width }
+import ./layout_model { model_need, slot_width }
+import ./layouts { TinyLayout, layout_of }
 import ../delivery { Plan, SharedPlan }
 import ../layout { Density, Pixels, Screen }
 import ../picture { Dimensions, Picture }
