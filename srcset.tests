@@ -1,5 +1,6 @@
-import ./tests/samples { row }
+import ./delivery { Version }
 import ./layout { Fluid, Pixels, Rule }
+import ./tests/samples { row }
 
 // It's square and fills the screen, so a screen of width w needs w * w pixels.
 const square = Picture { width: 100, height: 100, layout: [] }
@@ -52,6 +53,24 @@ test "a picture in a grid is planned by the width of its column" {
   expect result.versions.map(each => (each.width, each.height)) == [(380, 253), (1074, 716)]
   expect result.versions.map(each => each.screens) == [[2], [0, 1]]
   expect result.total_waste == 1074 * 716 - 760 * 507
+}
+
+test "a phone that no rule covers can need the original, while the others share a version" {
+  layout = [Rule { slot: :fluid(Fluid { percent: 33.33 }), min_screen: 768 }]
+  picture = Picture { width: 1000, height: 500, layout }
+  screens = [row(1920, 1, 3), row(320, 2, 1), row(390, 3, 5), row(1024, 1, 2)]
+
+  one = plan(picture, screens, 1)
+  expect one.versions == [Version { width: 640, height: 320, screens: [0, 1, 3] }]
+  expect one.original.screens == [2]
+  expect one.total_waste == 292_636 and one.expected_waste == 26_604
+
+  two = plan(picture, screens, 2)
+  expect two.versions == [
+    Version { width: 342, height: 171, screens: [3] },
+    Version { width: 640, height: 320, screens: [0, 1] },
+  ]
+  expect two.original.screens == [2] and two.total_waste == 0
 }
 
 test "the largest picture and the most visits don't overflow" {

@@ -1,6 +1,6 @@
 // Worked examples of plans around a site's required widths.
 
-import ./samples { audiences, card, files, hero, photo, row, shares }
+import ./samples { audiences, card, files, fixed, hero, photo, row, shares }
 import ../layout { Pixels, Rule }
 import ../picture { Dimensions }
 import ../required { RequiredWidth }
@@ -96,4 +96,18 @@ test "a required width is kept even at the greatest waste that there can be" {
   expect plan_uses_requiring(giant, [dots], 1, required).total_waste
     == (area - 1) * (Int.max_value() - 1) + area - 4
   expect plan_uses_requiring(giant, [dots], 2, required).total_waste == area - 4
+}
+
+test "a lazy use that's always hidden gets just the required width" {
+  shape = Shape { across: 1, down: 1 }
+  hidden = Use { ..fixed(0, [row(390, 3, 100)]), shape, is_lazy: true }
+  made = plan_uses_requiring(photo, [hidden], 2, [600])
+  expect files(made) == ["600x400"] and audiences(made, 0) == [[0], []] and made.total_waste == 0
+  expect made.uses[0].sizes == "calc(0px * 3 / 2)"
+}
+
+test "a picture of one pixel has no versions, even if its width is required" {
+  dot = Dimensions { width: 1, height: 1 }
+  made = plan_uses_requiring(dot, [Use { layout: [], screens: [row(390, 3, 10)] }], 3, [1])
+  expect made.versions == [] and audiences(made, 0) == [[0]] and made.total_waste == 0
 }

@@ -4,7 +4,7 @@ import ./browser { read_sizes }
 import ./fraction { Fraction, fraction }
 import ./layout_model { drawn_width }
 import ./layouts { AnyLayout, TinyLayout, layout_of, widths_near_ends }
-import ./samples { photo, row }
+import ./samples { audiences, files, photo, row }
 import ../layout { Fluid, Pixels, Rule, Screen, shown_width }
 import ../picture { Dimensions }
 import ../srcset { plan_uses }
@@ -78,6 +78,32 @@ test "rules that overlap, or leave a whole width between them, are written as th
   apart = laid_out([narrow, Rule { ..wide, min_screen: 769 }])
   expect sizes_of(photo, apart) == "(max-width: 767px) 100px, (min-width: 769px) 200px, 100vw"
   expect_sizes(apart, [767.5, 768, 768.5], [767.5, 768, 768.5])
+}
+
+test "a rule between two earlier ones reaches into both, and each keeps its own screens" {
+  layout = [
+    Rule { slot: :fixed(100), max_screen: 479 },
+    Rule { slot: :fixed(300), min_screen: 768 },
+    Rule { slot: :fixed(200), min_screen: 480, max_screen: 767 },
+  ]
+  made = plan_uses(photo, [Use { layout, screens: [row(479), row(480), row(767), row(768)] }], 3)
+  expect made.uses[0].sizes
+    == "(max-width: 479px) 100px, (min-width: 768px) 300px, "
+      + "(min-width: 479px) and (max-width: 768px) 200px, 100vw"
+  expect files(made) == ["100x67", "200x133", "300x200"]
+  expect audiences(made, 0) == [[0], [1, 2], [3], []]
+}
+
+test "sizes ends at a rule for every screen, even one that only stretching made so" {
+  as_given = [narrow, Rule { slot: :fixed(400) }, wide]
+  expect sizes_of(photo, laid_out(as_given)) == "(max-width: 767px) 100px, 400px"
+
+  once_stretched = [
+    Rule { slot: :fixed(50), max_screen: 0 },
+    Rule { slot: :fixed(200), min_screen: 1 },
+    Rule { slot: :fixed(300), min_screen: 768 },
+  ]
+  expect sizes_of(photo, laid_out(once_stretched)) == "(max-width: 0px) 50px, 200px"
 }
 
 fn expect_drawn_widths(original: Dimensions, use: Use, windows: [Fraction]) {

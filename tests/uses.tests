@@ -113,3 +113,21 @@ test "a shape that doesn't widen the picture leaves its sizes as the screen's wi
   shape = each(Shape { across: 3, down: 2 }, Shape { across: 16, down: 9 })
   expect plan_uses(photo, [Use { ..hero, shape }], 1).uses[0].sizes == "100vw"
 }
+
+test "an upright picture is only widened by the box that's taller in shape than itself" {
+  plain = fixed(300, [row(390, 3, 10), row(1920, 1, 20)])
+  square = Use { ..plain, shape: Shape { across: 1, down: 1 } }
+  story = Use { ..plain, shape: Shape { across: 9, down: 16 } }
+  made = plan_uses(Dimensions { width: 2000, height: 3000 }, [square, story], 2)
+  expect files(made) == ["356x534", "1067x1601"]
+  expect shares(made) == [6_034_750, 0] and made.expected_waste == 100_580
+  expect made.uses.map(use => use.sizes) == ["300px", "calc(300px * 32 / 27)"]
+}
+
+test "of two hidden uses, only the lazy one's visits are left out" {
+  lazy = Use { ..fixed(0, [row(390, 3, 100)]), is_lazy: true }
+  made = plan_uses(photo, [lazy, fixed(0, [row(390, 3, 1)]), fixed(400, [row(1920, 1, 1)])], 1)
+  expect files(made) == ["400x267"]
+  for at in 0..3 { expect audiences(made, at) == [[0], []] }
+  expect shares(made) == [0, 106_799, 0] and made.expected_waste == 53_400
+}

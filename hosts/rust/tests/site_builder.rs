@@ -39,6 +39,14 @@ fn it_prints_a_plan_for_each_picture() {
 }
 
 #[test]
+fn it_generates_nothing_for_a_tally_that_has_only_its_header() {
+    let output = run_with_limit("header.csv", "width,density,visits\n", "2");
+    assert!(output.status.success());
+    let printed = String::from_utf8(output.stdout).unwrap();
+    assert!(printed.starts_with("hero: ") && !printed.contains("generate"), "{printed}");
+}
+
+#[test]
 fn it_names_a_bad_line_of_the_tally() {
     let output = run_on("bad.csv", "width,density,visits\n390,3,10\n\n390,3\n");
     assert_eq!(output.status.code(), Some(1));
@@ -141,6 +149,14 @@ fn a_display_at_five_thirds_gets_its_own_width() {
     assert_eq!(
         hero_files("thirds.csv", &["1152,1.6666666269302368,100".into()], "1"),
         ["generate 1920x1080 for 1152@1.6666x", "original 3200x1800 for no listed screen"]
+    );
+}
+
+#[test]
+fn a_density_needs_no_digit_before_its_point() {
+    assert_eq!(
+        hero_files("half.csv", &["390,.5,1".into()], "1"),
+        ["generate 195x110 for 390@0.5x", "original 3200x1800 for no listed screen"]
     );
 }
 
