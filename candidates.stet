@@ -1,12 +1,12 @@
-// Boils a tally down to the widths that are worth generating.
+// Boils the needs down to the widths that are worth generating.
 //
 // A version only has to be as wide as the widest need that it serves, so the best widths are always
 // among those that some visitor needs exactly, and those that the site requires.
 
 import ./downloads { are_candidates, last_within }
-import ./layout { Pixels, Screen }
-import ./picture { Picture }
-import ./rules { all_visits, area, rise_below, visits_within }
+import ./layout { Pixels }
+import ./picture { Dimensions, Need }
+import ./rules { area, can_meet, rise_below, visits_of, visits_within }
 
 pub type Count = Int where it >= 0
 
@@ -22,9 +22,6 @@ pub data Candidate {
 pub fn may_adjoin(narrower: Candidate, wider: Candidate) -> Bool {
   narrower.width >= wider.required_below
 }
-
-// So many visits need exactly this width.
-data Need { width: Pixels, visits: u64 }
 
 // Whether the candidates begin with width 0, and then rise without reaching `top`.
 pub spec fn are_in_order(candidates: [Candidate], top: Int) -> Bool {
@@ -74,65 +71,63 @@ pub spec fn point_to(candidates: [Candidate], required: [Pixels]) -> Bool {
 }
 
 // Whether the candidates say how many visits each width below the original's is wide enough for.
-pub spec fn sum_up(candidates: [Candidate], picture: Picture, screens: [Screen]) -> Bool {
-  are_in_order(candidates, picture.width)
+pub spec fn sum_up(candidates: [Candidate], original: Dimensions, needs: [Need]) -> Bool {
+  are_in_order(candidates, original.width)
     and never_shrink(candidates)
-    and (every candidate in candidates { candidate.area == area(picture, candidate.width) })
-    and every width in 0..Int(picture.width) {
-      candidates[last_within(candidates, width)].visits == visits_within(picture, screens, width)
+    and (every candidate in candidates { candidate.area == area(original, candidate.width) })
+    and every width in 0..Int(original.width) {
+      candidates[last_within(candidates, width)].visits == visits_within(needs, width)
     }
-}
-
-spec fn needs_within(needs: [Need], width: Int) -> Int {
-  needs.sum(need => if need.width <= width { Int(need.visits) } else { 0 })
 }
 
 // Returns each width below the original's that's required or that some visit needs, in ascending
 // order. Before them comes an entry of width 0, which stands for having chosen nothing yet.
-pub fn find_candidates(picture: Picture, screens: [Screen], required: [Pixels]) -> List<Candidate> {
-  proved require all_visits(screens) <= Int.max_value() and rise_below(required, picture.width)
+pub fn find_candidates(original: Dimensions, needs: [Need], required: [Pixels]) -> List<Candidate> {
+  proved require visits_of(needs) <= Int.max_value() and rise_below(required, original.width)
+  proved require can_meet(original, needs)
 
-  claim sum_up(result, picture, screens) and always_grow(result, required)
+  claim sum_up(result, original, needs) and always_grow(result, required)
   claim point_to(result, required) and are_candidates(result, required)
-  claim every candidate in result { candidate.visits <= all_visits(screens) }
+  claim every candidate in result { candidate.visits <= visits_of(needs) }
 
-  var needs =
-    screens.map(screen => Need { width: picture.needed_width(screen), visits: screen.visits })
-  needs.append(required.map(width => Need { width, visits: 0 }))
-  prove needs.sum(need => need.visits) == all_visits(screens)
+  var sorted = needs + required.map(width => Need { width, visits: 0 })
+  prove visits_of(sorted) == visits_of(needs)
 
-  prove every i, width in required { needs[screens.size + i].width == width }
-  needs.sort_by_int(need => need.width)
+  prove every i, width in required { sorted[needs.size + i].width == width }
+  sorted.sort_by_int(need => need.width)
   prove every width in required {
-    any need in needs { need.width == width }
+    any need in sorted { need.width == width }
   }
 
-  prove every width in 0..Int(picture.width) {
-    needs_within(needs, width) == visits_within(picture, screens, width)
+  prove every width in 0..Int(original.width) {
+    visits_within(sorted, width) == visits_within(needs, width)
   }
 
   var candidates: List<Candidate> = [Candidate { width: 0, area: 0, visits: 0 }]
-  for at, need in needs {
-    invariant are_in_order(candidates, picture.width) and never_shrink(candidates)
-    invariant every candidate in candidates { candidate.area == area(picture, candidate.width) }
-    invariant candidates[candidates.size - 1].visits <= needs[..at].sum(each => each.visits)
-    invariant every width in 0..Int(picture.width) {
-      candidates[last_within(candidates, width)].visits == needs_within(needs[..at], width)
+  for at, need in sorted {
+    invariant are_in_order(candidates, original.width) and never_shrink(candidates)
+    invariant every candidate in candidates { candidate.area == area(original, candidate.width) }
+    invariant candidates[candidates.size - 1].visits <= visits_of(sorted[..at])
+    invariant every width in 0..Int(original.width) {
+      candidates[last_within(candidates, width)].visits == visits_within(sorted[..at], width)
     }
 
-    invariant every i in at..needs.size { candidates[candidates.size - 1].width <= needs[i].width }
+    invariant every i in at..sorted.size {
+      candidates[candidates.size - 1].width <= sorted[i].width
+    }
+
     invariant always_grow(candidates, required) and point_to(candidates, required)
     invariant every i in 0..at {
-      if required.has(needs[i].width) {
-        any candidate in candidates { candidate.width == needs[i].width }
+      if required.has(sorted[i].width) {
+        any candidate in candidates { candidate.width == sorted[i].width }
       }
     }
 
-    if need.width == picture.width { continue }
+    if need.width == original.width { continue }
     if need.visits == 0 and not is_among(required, need.width) { continue }
 
     last = candidates[candidates.size - 1]
-    proof rules.area_grows(picture, last.width, need.width)
+    proof rules.area_grows(original, last.width, need.width)
     if last.width == need.width {
       candidates[candidates.size - 1].visits += Int(need.visits)
       continue
@@ -140,7 +135,7 @@ pub fn find_candidates(picture: Picture, screens: [Screen], required: [Pixels]) 
 
     candidates.push(Candidate {
       width: need.width,
-      area: picture.area_at(need.width),
+      area: original.area_at(need.width),
       visits: last.visits + Int(need.visits),
       required_below: widest_below(required, need.width),
     })

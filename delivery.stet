@@ -1,8 +1,8 @@
 // Works out which file each screen gets from a given set of widths, and what that wastes.
 
-import ./layout { Pixels, Screen }
-import ./picture { Dimensions, Picture }
-import ./rules { all_visits, audience, rise_below, served, waste }
+import ./layout { Pixels }
+import ./picture { Dimensions, Need }
+import ./rules { audience, average, can_meet, rise_below, served, visits_of, waste }
 
 // No picture has more pixels than this, so the waste of 2^63 visits fits in an i128.
 const max_area = 1 << 62
@@ -51,59 +51,64 @@ pub spec fn Plan.widths(self) -> [Pixels] { @versions.map(version => version.wid
 
 pub spec fn SharedPlan.widths(self) -> [Pixels] { @versions.map(version => version.width) }
 
-// Gives each screen its file.
-pub fn deliver(picture: Picture, screens: [Screen], widths: [Pixels]) -> Plan {
-  proved require rise_below(widths, picture.width) and all_visits(screens) <= Int.max_value()
+// Gives each row its file.
+pub fn deliver(original: Dimensions, needs: [Need], widths: [Pixels]) -> Plan {
+  proved require rise_below(widths, original.width) and visits_of(needs) <= Int.max_value()
+  proved require can_meet(original, needs)
 
   claim result.widths() == widths
-  claim every version in result.versions { version.height == picture.height_at(version.width) }
-  claim result.original.width == picture.width and result.original.height == picture.height
+  claim every version in result.versions { version.height == original.height_at(version.width) }
+  claim result.original.width == original.width and result.original.height == original.height
   claim every version in result.versions {
-    version.screens == audience(picture, screens, widths, version.width)
+    version.screens == audience(original, needs, widths, version.width)
   }
 
-  claim result.original.screens == audience(picture, screens, widths, result.original.width)
-  claim result.total_waste == waste(picture, screens, widths) and result.total_waste >= 0
-  claim result.expected_waste == rules.expected_waste(picture, screens, widths)
+  claim result.original.screens == audience(original, needs, widths, result.original.width)
+  claim result.total_waste == waste(original, needs, widths) and result.total_waste >= 0
+  claim result.expected_waste == average(result.total_waste, visits_of(needs))
 
-  var versions = widths.map(width => version_of(picture, width))
-  var original = version_of(picture, picture.width)
+  var versions = widths.map(width => version_of(original, width))
+  var full_size = version_of(original, original.width)
   var total_waste: i128 = 0, visits: i128 = 0
-  for index, screen in screens {
-    invariant total_waste == waste(picture, screens[..index], widths) and total_waste >= 0
-    invariant visits == all_visits(screens[..index])
+  for index, need in needs {
+    invariant total_waste == waste(original, needs[..index], widths) and total_waste >= 0
+    invariant visits == visits_of(needs[..index])
     invariant total_waste <= visits * max_area
     invariant versions.size == widths.size
-    invariant original.width == picture.width and original.height == picture.height
-    invariant original.screens == audience(picture, screens[..index], widths, original.width)
+    invariant full_size.width == original.width and full_size.height == original.height
+    invariant full_size.screens == audience(original, needs[..index], widths, original.width)
     invariant every i, version in versions {
-      version.width == widths[i] and version.height == picture.height_at(version.width)
+      version.width == widths[i] and version.height == original.height_at(version.width)
     }
 
     invariant every version in versions {
-      version.screens == audience(picture, screens[..index], widths, version.width)
+      version.screens == audience(original, needs[..index], widths, version.width)
     }
 
-    needed = picture.needed_width(screen)
-    at = widths.partition_point(width => width < needed)
-    edit file = if at < widths.size { versions[at] } else { original }
-    prove file.width == served(widths, picture.width, needed)
-    proof rules.area_grows(picture, needed, file.width)
-    proof rules.area_grows(picture, file.width, picture.width)
-    prove rules.area(picture, picture.width) <= max_area
-    prove all_visits(screens[..index + 1]) <= all_visits(screens)
+    at = widths.partition_point(width => width < need.width)
+    edit file = if at < widths.size { versions[at] } else { full_size }
+    prove file.width == served(widths, original.width, need.width)
+    proof rules.area_grows(original, need.width, file.width)
+    proof rules.area_grows(original, file.width, original.width)
+    prove rules.area(original, original.width) <= max_area
+    prove visits_of(needs[..index + 1]) <= visits_of(needs)
     file.screens.push(index)
-    total_waste += i128(screen.visits) * (picture.area_at(file.width) - picture.area_at(needed))
-    visits += screen.visits
+    total_waste += i128(need.visits) * (original.area_at(file.width) - original.area_at(need.width))
+    visits += need.visits
   }
 
-  Plan { versions, original, total_waste, expected_waste: per_visit(total_waste, visits) }
+  Plan {
+    versions,
+    original: full_size,
+    total_waste,
+    expected_waste: per_visit(total_waste, visits),
+  }
 }
 
-fn version_of(picture: Picture, width: Pixels) -> Version {
-  require width <= picture.width
+fn version_of(original: Dimensions, width: Pixels) -> Version {
+  require width <= original.width
 
-  Version { width, height: picture.height_at(width), screens: [] }
+  Version { width, height: original.height_at(width), screens: [] }
 }
 
 // It rounds up, so that only a plan that wastes nothing reports 0.

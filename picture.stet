@@ -1,7 +1,7 @@
-// A picture, and its size when it's scaled down.
+// A picture, its size when it's scaled down, and what a screen needs of it.
 
 import ./layout { Pixels, Rule, Screen, shown_width }
-import ./rules { area, need }
+import ./rules { area, need_of, needs_of }
 
 // A file's size in pixels.
 pub data Dimensions { width: Pixels, height: Pixels }
@@ -9,13 +9,13 @@ pub data Dimensions { width: Pixels, height: Pixels }
 // An original's size in pixels, and the rules that lay it out on the page.
 pub data Picture { width: Pixels, height: Pixels, layout: List<Rule> }
 
-// Returns a picture of this size that fills every screen.
-pub fn Dimensions.without_layout(self) -> Picture {
-  Picture { width: @width, height: @height, layout: [] }
-}
+// All that planning has to know of a row of a tally: so many visits need a file of just this width.
+pub data Need { width: Pixels, visits: u64 }
+
+pub fn Picture.dimensions(self) -> Dimensions { Dimensions { width: @width, height: @height } }
 
 // Returns the height that keeps the picture's shape, to the nearest pixel and at least 1.
-pub fn Picture.height_at(self, width: Pixels) -> Pixels {
+pub fn Dimensions.height_at(self, width: Pixels) -> Pixels {
   require width <= @width
 
   claim result <= @height
@@ -30,7 +30,7 @@ pub fn Picture.height_at(self, width: Pixels) -> Pixels {
 }
 
 // Returns how many pixels a file of this width has.
-pub fn Picture.area_at(self, width: Pixels) -> Int {
+pub fn Dimensions.area_at(self, width: Pixels) -> Int {
   require width <= @width
 
   claim result == area(self, width)
@@ -41,7 +41,14 @@ pub fn Picture.area_at(self, width: Pixels) -> Int {
 // Returns the width of the file that would suit a screen exactly. No file is wider than the
 // original or narrower than a pixel, however wide the picture is shown.
 pub fn Picture.needed_width(self, screen: Screen) -> Pixels {
-  claim result == need(self, screen)
+  claim result == need_of(self, screen).width
 
   Pixels(shown_width(@layout, screen).clamp(1, u64(@width)))
+}
+
+// Returns the need of each row of a tally, in order.
+pub fn Picture.needs(self, screens: [Screen]) -> List<Need> {
+  claim result == needs_of(self, screens)
+
+  screens.map(screen => Need { width: @needed_width(screen), visits: screen.visits })
 }

@@ -1,6 +1,6 @@
 import ./tests/samples { row }
 
-fn sized(width: Pixels, height: Pixels) -> Picture { Picture { width, height, layout: [] } }
+fn sized(width: Pixels, height: Pixels) -> Dimensions { Dimensions { width, height } }
 
 test "a height is rounded to the nearest pixel, and up from a half" {
   expect sized(3000, 2000).height_at(500) == 333
@@ -17,8 +17,8 @@ test "at its own width a picture has its own height" (width: Pixels, height: Pix
 
 test "a screen needs at least a pixel, and at most the original" {
   phone = row(390, 3, 1)
-  expect sized(2000, 1000).needed_width(phone) == 1170
-  expect sized(800, 600).needed_width(phone) == 800
+  expect Picture { width: 2000, height: 1000, layout: [] }.needed_width(phone) == 1170
+  expect Picture { width: 800, height: 600, layout: [] }.needed_width(phone) == 800
 
   hidden = Picture { width: 800, height: 600, layout: [Rule { slot: :fixed(0) }] }
   expect hidden.needed_width(phone) == 1

@@ -40,7 +40,7 @@ pub proof fn nobody_is_left_without_a_picture(
   }
 
   if plan(picture, screens, limit) returns made {
-    width = rules.served(made.widths(), picture.width, rules.need(picture, screens[index]))
+    width = rules.served(made.widths(), picture.width, rules.need_of(picture, screens[index]).width)
     prove every version in made.versions { version.screens.has(index) == (version.width == width) }
     prove made.original.screens.has(index) == (width == picture.width)
   }
@@ -79,7 +79,7 @@ pub proof fn no_visits_need_no_versions(picture: Picture, screens: [Screen], lim
     made.versions.size == 0 and made.total_waste == 0 and made.expected_waste == 0
   }
 
-  prove rules.waste(picture, screens, []) == 0
+  prove picture_waste(picture, screens, []) == 0
 }
 
 // Whether two plans differ at most in which rows of the tally they list.
@@ -127,7 +127,7 @@ pub proof fn repeated_rows_add_up(
   }
 
   prove every widths: [Pixels] {
-    rules.waste(picture, screens, widths) == rules.waste(picture, split, widths)
+    picture_waste(picture, screens, widths) == picture_waste(picture, split, widths)
   } by {
     splitting_keeps_the_waste(picture, screens, at, first, second, widths)
   }

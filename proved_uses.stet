@@ -157,7 +157,7 @@ pub proof fn one_plain_use_gets_the_plan_of_its_picture(
   }
 
   prove every widths: [Pixels] {
-    shares.whole_waste(original, [use], widths) == rules.waste(picture, use.screens, widths)
+    shares.whole_waste(original, [use], widths) == picture_waste(picture, use.screens, widths)
   } by {
     a_plain_use_wastes_the_same(picture, original, use, widths)
   }

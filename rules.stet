@@ -1,19 +1,29 @@
 // The terms that the claims are stated in. None of this is built, and no code calls it.
 
 import ./layout { Pixels, Screen, shown_width }
-import ./picture { Picture }
+import ./picture { Dimensions, Need, Picture }
 import ./required { RequiredWidth }
 
-// The width in pixels that a screen can make use of.
-pub spec fn need(picture: Picture, screen: Screen) -> Int {
-  claim 1 <= result <= picture.width
+// What a row needs of a picture: the width that its screen can make use of, on each of its visits.
+pub spec fn need_of(picture: Picture, screen: Screen) -> Need {
+  claim 1 <= result.width <= picture.width
 
-  min(max(Int(shown_width(picture.layout, screen)), 1), Int(picture.width))
+  width = min(max(Int(shown_width(picture.layout, screen)), 1), Int(picture.width))
+  Need { width: Pixels(width), visits: screen.visits }
+}
+
+pub spec fn needs_of(picture: Picture, screens: [Screen]) -> [Need] {
+  screens.map(screen => need_of(picture, screen))
+}
+
+// Whether no need is wider than the original.
+pub spec fn can_meet(original: Dimensions, needs: [Need]) -> Bool {
+  every need in needs { need.width <= original.width }
 }
 
 // The pixels in a file of some width.
-pub spec fn area(picture: Picture, width: Int) -> Int {
-  width * max((width * picture.height + picture.width / 2) / picture.width, 1)
+pub spec fn area(original: Dimensions, width: Int) -> Int {
+  width * max((width * original.height + original.width / 2) / original.width, 1)
 }
 
 // Whether these are different widths below `top`, listed in ascending order.
@@ -53,50 +63,49 @@ pub spec fn served(widths: [Pixels], top: Int, needed: Int) -> Int {
   served(widths[..widths.size - 1], if needed <= last < top { Int(last) } else { top }, needed)
 }
 
-// The positions of the screens that get the file of some width, in order.
-pub spec fn audience(picture: Picture, screens: [Screen], widths: [Pixels], width: Int) -> [Int] {
+// The positions of the rows that get the file of some width, in order.
+pub spec fn audience(original: Dimensions, needs: [Need], widths: [Pixels], width: Int) -> [Int] {
   claim every index: Int {
     result.has(index)
-      == (0 <= index < screens.size
-        and served(widths, picture.width, need(picture, screens[index])) == width)
+      == (0 <= index < needs.size and served(widths, original.width, needs[index].width) == width)
   }
 
-  last = screens.last() else return []
-  earlier = audience(picture, screens[..screens.size - 1], widths, width)
-  gets_it = served(widths, picture.width, need(picture, last)) == width
-  if gets_it { earlier + [screens.size - 1] } else { earlier }
+  last = needs.last() else return []
+  earlier = audience(original, needs[..needs.size - 1], widths, width)
+  gets_it = served(widths, original.width, last.width) == width
+  if gets_it { earlier + [needs.size - 1] } else { earlier }
 }
 
-// The pixels that all the visits download beyond their needs, if these widths are generated.
-pub spec fn waste(picture: Picture, screens: [Screen], widths: [Pixels]) -> Int {
-  screens.sum(screen => {
-    needed = need(picture, screen)
-    screen.visits * (area(picture, served(widths, picture.width, needed)) - area(picture, needed))
-  })
+// The pixels that a row's visits download beyond their need, if these widths are generated.
+pub spec fn row_waste(original: Dimensions, need: Need, widths: [Pixels]) -> Int {
+  file = served(widths, original.width, need.width)
+  need.visits * (area(original, file) - area(original, need.width))
+}
+
+pub spec fn waste(original: Dimensions, needs: [Need], widths: [Pixels]) -> Int {
+  needs.sum(need => row_waste(original, need, widths))
 }
 
 pub spec fn all_visits(screens: [Screen]) -> Int { screens.sum(screen => screen.visits) }
 
+pub spec fn visits_of(needs: [Need]) -> Int { needs.sum(need => need.visits) }
+
 // The visits that a file of some width is wide enough for.
-pub spec fn visits_within(picture: Picture, screens: [Screen], width: Int) -> Int {
-  screens.sum(screen => if need(picture, screen) <= width { Int(screen.visits) } else { 0 })
+pub spec fn visits_within(needs: [Need], width: Int) -> Int {
+  needs.sum(need => if need.width <= width { Int(need.visits) } else { 0 })
 }
 
 // The waste of an average visit, rounded up.
-pub spec fn expected_waste(picture: Picture, screens: [Screen], widths: [Pixels]) -> Int {
-  spec total = waste(picture, screens, widths)
-  claim if all_visits(screens) > 0 and total >= 0 {
-    (result - 1) * all_visits(screens) < total <= result * all_visits(screens)
-  }
+pub spec fn average(total: Int, visits: Int) -> Int {
+  claim if visits > 0 and total >= 0 { (result - 1) * visits < total <= result * visits }
 
-  visits = max(all_visits(screens), 1)
-  (waste(picture, screens, widths) + visits - 1) / visits
+  (total + max(visits, 1) - 1) / max(visits, 1)
 }
 
 // A wider file always has more pixels.
-pub proof fn area_grows(picture: Picture, narrower: Int, wider: Int) {
+pub proof fn area_grows(original: Dimensions, narrower: Int, wider: Int) {
   require 0 <= narrower <= wider
 
-  claim 0 <= area(picture, narrower) <= area(picture, wider)
-  claim if narrower < wider { area(picture, narrower) < area(picture, wider) }
+  claim 0 <= area(original, narrower) <= area(original, wider)
+  claim if narrower < wider { area(original, narrower) < area(original, wider) }
 }

@@ -12,19 +12,16 @@ import ./downloads {
   skip_none_within, widest,
 }
 import ./layout { Pixels, Screen }
-import ./picture { Dimensions, Picture }
+import ./picture { Dimensions, Need, Picture }
 import ./required { RequiredWidth, different_widths, required_versions }
 import ./rules {
-  all_visits, area, audience, expected_waste, include, include_below, is_narrower, need, rise_below,
-  served, visits_within, waste,
+  all_visits, area, audience, average, can_meet, include, include_below, is_narrower, needs_of,
+  rise_below, served, visits_of, visits_within, waste,
 }
 import ./search { best_widths }
-import ./shares {
-  all_fetches, average, bare, fetches, given_visits, is_plan_of, need_in, share, use_fetches,
-  whole_waste,
-}
+import ./shares { all_fetches, given_visits, is_plan_of, needs_in, use_fetches, whole_waste }
 import ./sizes { sizes_text }
-import ./usage { Use, stands_for }
+import ./usage { Use }
 
 // Chooses up to `max_versions` widths of a picture, with which the visits in the tally waste the
 // fewest pixels. The original is always published too, and doesn't count as a version.
@@ -32,6 +29,8 @@ export fn plan(picture: Picture, screens: [Screen], max_versions: u32) -> Plan {
   require total_visits(screens) <= Int.max_value(), "the visits have to add up to less than 2^63"
 
   spec widths = result.widths()
+  spec size = picture.dimensions()
+  spec rows = needs_of(picture, screens)
 
   claim never panics except ["deep recursion"]
   claim terminates
@@ -39,33 +38,33 @@ export fn plan(picture: Picture, screens: [Screen], max_versions: u32) -> Plan {
   // The limit is kept, and nothing is enlarged.
   claim result.versions.size <= max_versions and rise_below(widths, picture.width)
   claim every version in result.versions {
-    version.height == picture.height_at(version.width) and version.height <= picture.height
+    version.height == size.height_at(version.width) and version.height <= picture.height
   }
 
   claim result.original.width == picture.width and result.original.height == picture.height
 
   // Each screen gets the smallest version that's wide enough, or else the original.
   claim every version in result.versions {
-    version.screens == audience(picture, screens, widths, version.width)
+    version.screens == audience(size, rows, widths, version.width)
   }
 
-  claim result.original.screens == audience(picture, screens, widths, picture.width)
+  claim result.original.screens == audience(size, rows, widths, picture.width)
 
   // The waste that's reported is that of these versions.
-  claim result.total_waste == waste(picture, screens, widths) and result.total_waste >= 0
-  claim result.expected_waste == expected_waste(picture, screens, widths)
+  claim result.total_waste == waste(size, rows, widths) and result.total_waste >= 0
+  claim result.expected_waste == average(result.total_waste, all_visits(screens))
 
   // No other widths within the limit waste less.
   claim every other: [Pixels] {
     if other.size <= max_versions and rise_below(other, picture.width) {
-      result.total_waste <= waste(picture, screens, other)
+      result.total_waste <= waste(size, rows, other)
     }
   }
 
   // No version is needless, since any fewer widths waste more.
   claim every other: [Pixels] {
     if other.size < widths.size and rise_below(other, picture.width) {
-      result.total_waste < waste(picture, screens, other)
+      result.total_waste < waste(size, rows, other)
     }
   }
 
@@ -74,72 +73,74 @@ export fn plan(picture: Picture, screens: [Screen], max_versions: u32) -> Plan {
     if other.size == widths.size
         and rise_below(other, picture.width)
         and is_narrower(other, widths) {
-      result.total_waste < waste(picture, screens, other)
+      result.total_waste < waste(size, rows, other)
     }
   }
 
-  deliver(picture, screens, choose_widths(picture, screens, max_versions, []))
+  original = picture.dimensions()
+  needs = picture.needs(screens)
+  deliver(original, needs, choose_widths(original, needs, max_versions, []))
 }
 
 // Returns the widths that waste the least, of those that have the required ones.
 fn choose_widths(
-  picture: Picture,
-  screens: [Screen],
+  original: Dimensions,
+  needs: [Need],
   limit: u32,
   required: [Pixels],
 ) -> List<Pixels> {
-  proved require all_visits(screens) <= Int.max_value()
-  proved require required.size <= limit and rise_below(required, picture.width)
+  proved require visits_of(needs) <= Int.max_value() and can_meet(original, needs)
+  proved require required.size <= limit and rise_below(required, original.width)
 
-  claim result.size <= limit and rise_below(result, picture.width) and include(result, required)
+  claim result.size <= limit and rise_below(result, original.width) and include(result, required)
   claim every other: [Pixels] {
-    if other.size <= limit and rise_below(other, picture.width) and include(other, required) {
-      waste(picture, screens, result) <= waste(picture, screens, other)
+    if other.size <= limit and rise_below(other, original.width) and include(other, required) {
+      waste(original, needs, result) <= waste(original, needs, other)
     }
   }
 
   claim every other: [Pixels] {
-    if rise_below(other, picture.width)
+    if rise_below(other, original.width)
         and include(other, required)
         and (other.size < result.size
           or (other.size == result.size and is_narrower(other, result))) {
-      waste(picture, screens, result) < waste(picture, screens, other)
+      waste(original, needs, result) < waste(original, needs, other)
     }
   }
 
-  original = Candidate {
-    width: picture.width,
-    area: picture.area_at(picture.width),
-    visits: Int(total_visits(screens)),
-    required_below: widest_below(required, picture.width),
+  full_size = Candidate {
+    width: original.width,
+    area: original.area_at(original.width),
+    visits: Int(needs.sum(need => need.visits)),
+    required_below: widest_below(required, original.width),
   }
 
-  candidates = find_candidates(picture, screens, required)
-  prove every candidate in candidates { candidate.area < original.area } by {
-    rules.area_grows(picture, candidate.width, picture.width)
+  candidates = find_candidates(original, needs, required)
+  prove every candidate in candidates { candidate.area < full_size.area } by {
+    rules.area_grows(original, candidate.width, original.width)
   }
 
-  proof marks_lead_up(candidates, original, required)
-  proof including_is_allowed(candidates, original, required, required)
+  proof marks_lead_up(candidates, full_size, required)
+  proof including_is_allowed(candidates, full_size, required, required)
   prove every other: [Pixels] {
-    if rise_below(other, picture.width) and include(other, required) {
-      are_allowed(candidates, original, other)
+    if rise_below(other, original.width) and include(other, required) {
+      are_allowed(candidates, full_size, other)
     }
   } by {
-    including_is_allowed(candidates, original, required, other)
+    including_is_allowed(candidates, full_size, required, other)
   }
 
-  chosen = best_widths(candidates, original, limit)
-  proof skipping_none_includes(candidates, original, required, chosen)
+  chosen = best_widths(candidates, full_size, limit)
+  proof skipping_none_includes(candidates, full_size, required, chosen)
   prove every other: [Pixels] {
-    if rise_below(other, picture.width) {
-      download_with(candidates, original, other) - download_with(candidates, original, chosen)
-        <= waste(picture, screens, other) - waste(picture, screens, chosen)
+    if rise_below(other, original.width) {
+      download_with(candidates, full_size, other) - download_with(candidates, full_size, chosen)
+        <= waste(original, needs, other) - waste(original, needs, chosen)
     }
   } by {
-    download_gives_waste(picture, screens, candidates, original, chosen)
-    if rise_below(other, picture.width) {
-      download_gives_waste(picture, screens, candidates, original, other)
+    download_gives_waste(original, needs, candidates, full_size, chosen)
+    if rise_below(other, original.width) {
+      download_gives_waste(original, needs, candidates, full_size, other)
     }
   }
 
@@ -160,7 +161,7 @@ export fn plan_uses(original: Dimensions, uses: [Use], max_versions: u32) -> Sha
   // The limit is kept, and nothing is enlarged.
   claim result.versions.size <= max_versions and rise_below(chosen, original.width)
   claim every version in result.versions {
-    version.height == bare(original).height_at(version.width) and version.height <= original.height
+    version.height == original.height_at(version.width) and version.height <= original.height
   }
 
   // In each use, a screen gets the smallest version that's wide enough, or else the original.
@@ -211,7 +212,7 @@ export fn plan_uses_requiring(
   // The limit is kept, and nothing is enlarged.
   claim result.versions.size <= max_versions and rise_below(chosen, original.width)
   claim every version in result.versions {
-    version.height == bare(original).height_at(version.width) and version.height <= original.height
+    version.height == original.height_at(version.width) and version.height <= original.height
   }
 
   // Each required width below the original's is a version.
@@ -244,18 +245,18 @@ export fn plan_uses_requiring(
     }
   }
 
-  tallies = uses.map(use => use.plain_tally(original))
+  tallies = uses.map(use => use.needs(original))
   joined = tallies.flat_map(tally => tally)
   proof joining_keeps_the_visits(original, uses, tallies)
   prove every other: [Pixels] {
-    waste(bare(original), joined, other) == whole_waste(original, uses, other)
+    waste(original, joined, other) == whole_waste(original, uses, other)
   } by {
     joining_keeps_the_waste(original, uses, tallies, other)
   }
 
-  picture = original.without_layout()
-  widths = choose_widths(picture, joined, max_versions, required_versions(required, original.width))
-  whole = deliver(picture, joined, widths)
+  widths =
+    choose_widths(original, joined, max_versions, required_versions(required, original.width))
+  whole = deliver(original, joined, widths)
   versions = whole.versions.map(each => Dimensions { width: each.width, height: each.height })
   prove versions.map(version => version.width) == widths
 
@@ -267,17 +268,16 @@ export fn plan_uses_requiring(
   }
 }
 
-// Works out what the shared widths mean for one use, from its plain tally.
-fn deliver_to(original: Dimensions, use: Use, tally: [Screen], widths: [Pixels]) -> UsePlan {
-  proved require stands_for(tally, original, use) and all_visits(tally) <= Int.max_value()
+// Works out what the shared widths mean for one use.
+fn deliver_to(original: Dimensions, use: Use, needs: [Need], widths: [Pixels]) -> UsePlan {
+  proved require needs == needs_in(original, use) and visits_of(needs) <= Int.max_value()
   proved require rise_below(widths, original.width)
 
   claim is_plan_of(result.plan, original, use, widths)
 
-  proof plain_tally_keeps_the_visits(original, use, tally)
-  proof plain_tally_keeps_the_waste(original, use, tally, widths)
+  proof needs_keep_the_visits(original, use)
   UsePlan {
-    plan: deliver(original.without_layout(), tally, widths),
+    plan: deliver(original, needs, widths),
     sizes: sizes_text(use.layout, use.widening(original)),
   }
 }

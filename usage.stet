@@ -3,9 +3,8 @@
 part proofs/covering
 
 import ./layout { Pixels, Rule, Screen, Slot, Widening, no_widening, shown_width, slot_on }
-import ./picture { Dimensions }
-import ./rules { need }
-import ./shares { bare, covers, fetches, just_covers, need_in }
+import ./picture { Dimensions, Need }
+import ./shares { covers, just_covers, needs_in }
 import ./slots { decides, fills, fills_scaled, is_in_range, spans }
 
 pub type ShapeSide = u32 where 1 <= it <= 10_000
@@ -50,25 +49,16 @@ pub fn Use.drawn_width(self, original: Dimensions, screen: Screen) -> i128 {
   drawn
 }
 
-// Returns a tally that needs the same widths of a picture that just fills the screen, row for row.
-// Such tallies can be joined and planned as one, whatever their uses' layouts were.
-pub fn Use.plain_tally(self, original: Dimensions) -> List<Screen> {
-  claim stands_for(result, original, self)
+// Returns the need of each row of the tally, in order. The needs of several uses can be joined and
+// planned as one, whatever their layouts are.
+pub fn Use.needs(self, original: Dimensions) -> List<Need> {
+  claim result == needs_in(original, self)
 
   @screens.map(screen => {
     drawn = @drawn_width(original, screen)
-    Screen {
+    Need {
       width: Pixels(drawn.clamp(1, original.width)),
-      density: 1,
       visits: if @is_lazy and drawn == 0 { 0 } else { screen.visits },
     }
   })
-}
-
-// Whether each row of a plain tally has the need and the downloads of the use's own.
-pub spec fn stands_for(tally: [Screen], original: Dimensions, use: Use) -> Bool {
-  tally.size == use.screens.size and every row, screen in use.screens {
-    need(bare(original), tally[row]) == need_in(original, use, screen)
-      and tally[row].visits == fetches(use, screen)
-  }
 }

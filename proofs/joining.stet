@@ -1,60 +1,48 @@
-// Why planning the uses' plain tallies as one is planning the uses together.
+// Why planning the uses' needs as one list is planning the uses together.
 
 part of srcset
 
-spec fn all_stand_for(tallies: [List<Screen>], original: Dimensions, uses: [Use]) -> Bool {
-  tallies.size == uses.size and every at, use in uses { stands_for(tallies[at], original, use) }
+spec fn are_needs_of(tallies: [List<Need>], original: Dimensions, uses: [Use]) -> Bool {
+  tallies.size == uses.size and every at, use in uses { tallies[at] == needs_in(original, use) }
 }
 
-proof fn plain_tally_keeps_the_visits(original: Dimensions, use: Use, tally: [Screen]) {
-  require stands_for(tally, original, use)
-
-  claim all_visits(tally) == use_fetches(use) and 0 <= use_fetches(use) <= all_visits(use.screens)
+proof fn needs_keep_the_visits(original: Dimensions, use: Use) {
+  claim visits_of(needs_in(original, use)) == use_fetches(use)
+  claim 0 <= use_fetches(use) <= all_visits(use.screens)
 }
 
-proof fn plain_tally_keeps_the_waste(
-  original: Dimensions,
-  use: Use,
-  tally: [Screen],
-  widths: [Pixels],
-) {
-  require stands_for(tally, original, use)
-
-  claim waste(bare(original), tally, widths) == share(original, use, widths)
-}
-
-proof fn joining_keeps_the_visits(original: Dimensions, uses: [Use], tallies: [List<Screen>]) {
-  require all_stand_for(tallies, original, uses)
+proof fn joining_keeps_the_visits(original: Dimensions, uses: [Use], tallies: [List<Need>]) {
+  require are_needs_of(tallies, original, uses)
   decreases uses.size
 
-  claim all_visits(tallies.flat_map(tally => tally)) == all_fetches(uses)
+  claim visits_of(tallies.flat_map(tally => tally)) == all_fetches(uses)
+  claim can_meet(original, tallies.flat_map(tally => tally))
   claim 0 <= all_fetches(uses) <= given_visits(uses)
   claim every at, use in uses {
-    all_visits(tallies[at]) == use_fetches(use) <= all_fetches(uses)
+    visits_of(tallies[at]) == use_fetches(use) <= all_fetches(uses)
   }
 
   if uses.size > 0 {
     last = uses.size - 1
     joining_keeps_the_visits(original, uses[..last], tallies[..last])
-    plain_tally_keeps_the_visits(original, uses[last], tallies[last])
+    needs_keep_the_visits(original, uses[last])
   }
 }
 
 proof fn joining_keeps_the_waste(
   original: Dimensions,
   uses: [Use],
-  tallies: [List<Screen>],
+  tallies: [List<Need>],
   widths: [Pixels],
 ) {
-  require all_stand_for(tallies, original, uses)
+  require are_needs_of(tallies, original, uses)
   decreases uses.size
 
-  claim waste(bare(original), tallies.flat_map(tally => tally), widths)
+  claim waste(original, tallies.flat_map(tally => tally), widths)
     == whole_waste(original, uses, widths)
 
   if uses.size > 0 {
     last = uses.size - 1
     joining_keeps_the_waste(original, uses[..last], tallies[..last], widths)
-    plain_tally_keeps_the_waste(original, uses[last], tallies[last], widths)
   }
 }

@@ -2,6 +2,14 @@
 
 part of proved
 
+spec fn picture_waste(picture: Picture, screens: [Screen], widths: [Pixels]) -> Int {
+  claim result == screens.sum(screen => {
+    rules.row_waste(picture.dimensions(), rules.need_of(picture, screen), widths)
+  })
+
+  rules.waste(picture.dimensions(), rules.needs_of(picture, screens), widths)
+}
+
 proof fn one_is_narrower(widths: [Pixels], others: [Pixels]) {
   require widths.size == others.size
   decreases widths.size
@@ -22,7 +30,7 @@ proof fn same_waste_gives_same_plan(
 ) {
   require rules.all_visits(screens) == rules.all_visits(others) <= Int.max_value()
   require every widths: [Pixels] {
-    rules.waste(picture, screens, widths) == rules.waste(picture, others, widths)
+    picture_waste(picture, screens, widths) == picture_waste(picture, others, widths)
   }
 
   claim if plan(picture, screens, limit) returns one
@@ -50,9 +58,9 @@ proof fn splitting_keeps_the_waste(
     first.density == second.density == screens[at].density,
     first.visits + second.visits == screens[at].visits
 
-  claim rules.waste(picture, screens.without(at) + [first, second], widths)
-    == rules.waste(picture, screens, widths)
+  claim picture_waste(picture, screens.without(at) + [first, second], widths)
+    == picture_waste(picture, screens, widths)
 
-  prove rules.need(picture, first) == rules.need(picture, screens[at])
-  prove rules.need(picture, second) == rules.need(picture, screens[at])
+  prove rules.need_of(picture, first).width == rules.need_of(picture, screens[at]).width
+  prove rules.need_of(picture, second).width == rules.need_of(picture, screens[at]).width
 }

@@ -47,6 +47,7 @@ proof fn splitting_keeps_the_share(
     == shares.share(original, first, widths) + shares.share(original, second, widths)
 
   // Each part's rows waste what they did in the whole.
+  like_uses_waste_the_same(original, use, use, widths)
   like_uses_waste_the_same(original, use, first, widths)
   like_uses_waste_the_same(original, use, second, widths)
 }
@@ -54,8 +55,9 @@ proof fn splitting_keeps_the_share(
 proof fn like_uses_waste_the_same(original: Dimensions, use: Use, like: Use, widths: [Pixels]) {
   require like.layout == use.layout, like.shape == use.shape, like.is_lazy == use.is_lazy
 
-  claim shares.share(original, like, widths)
-    == like.screens.sum(screen => shares.row_waste(original, use, screen, widths))
+  claim shares.share(original, like, widths) == like.screens.sum(screen => {
+    rules.row_waste(original, shares.need_in(original, use, screen), widths)
+  })
 }
 
 proof fn a_plain_use_wastes_the_same(
@@ -67,10 +69,10 @@ proof fn a_plain_use_wastes_the_same(
   require original.width == picture.width, original.height == picture.height
   require use.layout == picture.layout, use.shape is none, not use.is_lazy
 
-  claim shares.share(original, use, widths) == rules.waste(picture, use.screens, widths)
+  claim shares.share(original, use, widths) == picture_waste(picture, use.screens, widths)
 
   prove every screen in use.screens {
-    shares.need_in(original, use, screen) == rules.need(picture, screen)
+    shares.need_in(original, use, screen) == rules.need_of(picture, screen)
   }
 }
 
@@ -88,4 +90,8 @@ proof fn a_row_gets_a_file(
   claim every version in made.versions {
     if version.screens.has(row) { version.width >= use.drawn_width(original, use.screens[row]) }
   }
+
+  width = rules.served(widths, original.width, shares.needs_in(original, use)[row].width)
+  prove every version in made.versions { version.screens.has(row) == (version.width == width) }
+  prove made.original.screens.has(row) == (width == original.width)
 }

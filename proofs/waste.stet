@@ -1,107 +1,105 @@
-// Why the smallest download, going by the candidates, is the least waste on the real screens.
+// Why the smallest download, going by the candidates, is the least waste on the real needs.
 
 part of srcset
 
 // What's downloaded on the visits that need at most `top` pixels.
-spec fn real_download(picture: Picture, screens: [Screen], widths: [Pixels], top: Int) -> Int {
-  screens.sum(screen => {
-    needed = need(picture, screen)
-    if needed <= top {
-      screen.visits * area(picture, served(widths, picture.width, needed))
+spec fn real_download(original: Dimensions, needs: [Need], widths: [Pixels], top: Int) -> Int {
+  needs.sum(need => {
+    if need.width <= top {
+      need.visits * area(original, served(widths, original.width, need.width))
     } else {
       0
     }
   })
 }
 
-spec fn needed_pixels(picture: Picture, screens: [Screen]) -> Int {
-  screens.sum(screen => screen.visits * area(picture, need(picture, screen)))
+spec fn needed_pixels(original: Dimensions, needs: [Need]) -> Int {
+  needs.sum(need => need.visits * area(original, need.width))
 }
 
 // The widest version serves the needs that the others are too narrow for.
-proof fn widest_serves_its_range(picture: Picture, screens: [Screen], widths: [Pixels]) {
-  require rise_below(widths, picture.width), widths.size > 0
-  decreases screens.size
+proof fn widest_serves_its_range(original: Dimensions, needs: [Need], widths: [Pixels]) {
+  require rise_below(widths, original.width), widths.size > 0
+  decreases needs.size
 
   spec earlier = widths[..widths.size - 1]
-  spec visits = visits_within(picture, screens, widest(widths))
-    - visits_within(picture, screens, widest(earlier))
-  claim real_download(picture, screens, widths, widest(widths))
-    == real_download(picture, screens, earlier, widest(earlier))
-      + visits * area(picture, widest(widths))
+  spec visits = visits_within(needs, widest(widths)) - visits_within(needs, widest(earlier))
+  claim real_download(original, needs, widths, widest(widths))
+    == real_download(original, needs, earlier, widest(earlier))
+      + visits * area(original, widest(widths))
 
-  if screens.last() is some(screen) {
-    widest_serves_its_range(picture, screens[..screens.size - 1], widths)
-    needed = need(picture, screen)
-    prove if needed <= widest(earlier) {
-      served(widths, picture.width, needed) == served(earlier, picture.width, needed)
+  if needs.last() is some(need) {
+    widest_serves_its_range(original, needs[..needs.size - 1], widths)
+    prove if need.width <= widest(earlier) {
+      served(widths, original.width, need.width) == served(earlier, original.width, need.width)
     }
 
-    prove if widest(earlier) < needed <= widest(widths) {
-      served(widths, picture.width, needed) == widest(widths)
+    prove if widest(earlier) < need.width <= widest(widths) {
+      served(widths, original.width, need.width) == widest(widths)
     }
   }
 }
 
 // The original serves the rest.
-proof fn original_serves_the_rest(picture: Picture, screens: [Screen], widths: [Pixels]) {
-  require rise_below(widths, picture.width)
-  decreases screens.size
+proof fn original_serves_the_rest(original: Dimensions, needs: [Need], widths: [Pixels]) {
+  require rise_below(widths, original.width)
+  decreases needs.size
 
-  spec visits = all_visits(screens) - visits_within(picture, screens, widest(widths))
-  claim waste(picture, screens, widths) + needed_pixels(picture, screens)
-    == real_download(picture, screens, widths, widest(widths))
-      + visits * area(picture, picture.width)
+  spec visits = visits_of(needs) - visits_within(needs, widest(widths))
+  claim waste(original, needs, widths) + needed_pixels(original, needs)
+    == real_download(original, needs, widths, widest(widths))
+      + visits * area(original, original.width)
 
-  if screens.last() is some(screen) {
-    original_serves_the_rest(picture, screens[..screens.size - 1], widths)
-    needed = need(picture, screen)
-    prove if needed > widest(widths) { served(widths, picture.width, needed) == picture.width }
+  if needs.last() is some(need) {
+    original_serves_the_rest(original, needs[..needs.size - 1], widths)
+    prove if need.width > widest(widths) {
+      served(widths, original.width, need.width) == original.width
+    }
   }
 }
 
 // Trimming a width to a candidate's loses none of its visits, and can only save pixels.
 proof fn trimming_saves(
-  picture: Picture,
-  screens: [Screen],
+  original: Dimensions,
+  needs: [Need],
   candidates: [Candidate],
   widths: [Pixels],
 ) {
-  require sum_up(candidates, picture, screens), rise_below(widths, picture.width)
+  require sum_up(candidates, original, needs), rise_below(widths, original.width)
   decreases widths.size
 
-  spec real = real_download(picture, screens, widths, widest(widths))
+  spec real = real_download(original, needs, widths, widest(widths))
   claim download_within(candidates, widths) <= real
   claim if are_candidates(candidates, widths) { download_within(candidates, widths) == real }
 
   if widths.size > 0 {
     earlier = widths[..widths.size - 1]
-    trimming_saves(picture, screens, candidates, earlier)
-    widest_serves_its_range(picture, screens, widths)
+    trimming_saves(original, needs, candidates, earlier)
+    widest_serves_its_range(original, needs, widths)
     narrower = candidates[reached(candidates, earlier)]
     trimmed = candidates[reached(candidates, widths)]
-    rules.area_grows(picture, trimmed.width, widest(widths))
+    rules.area_grows(original, trimmed.width, widest(widths))
     prove between(narrower, trimmed)
-      <= (trimmed.visits - narrower.visits) * area(picture, widest(widths))
+      <= (trimmed.visits - narrower.visits) * area(original, widest(widths))
   }
 }
 
 proof fn download_gives_waste(
-  picture: Picture,
-  screens: [Screen],
+  original: Dimensions,
+  needs: [Need],
   candidates: [Candidate],
-  original: Candidate,
+  full_size: Candidate,
   widths: [Pixels],
 ) {
-  require sum_up(candidates, picture, screens), rise_below(widths, picture.width)
-  require original.visits == all_visits(screens), original.area == area(picture, picture.width)
+  require sum_up(candidates, original, needs), rise_below(widths, original.width)
+  require full_size.visits == visits_of(needs), full_size.area == area(original, original.width)
 
-  spec real = waste(picture, screens, widths) + needed_pixels(picture, screens)
-  claim download_with(candidates, original, widths) <= real
+  spec real = waste(original, needs, widths) + needed_pixels(original, needs)
+  claim download_with(candidates, full_size, widths) <= real
   claim if are_candidates(candidates, widths) {
-    download_with(candidates, original, widths) == real
+    download_with(candidates, full_size, widths) == real
   }
 
-  trimming_saves(picture, screens, candidates, widths)
-  original_serves_the_rest(picture, screens, widths)
+  trimming_saves(original, needs, candidates, widths)
+  original_serves_the_rest(original, needs, widths)
 }
