@@ -6,7 +6,9 @@
 import ./downloads { are_candidates, last_within }
 import ./layout { Pixels }
 import ./picture { Dimensions, Need }
-import ./rules { area, can_meet, rise_below, visits_of, visits_within }
+import ./terms/needs { can_meet, visits_of, visits_within }
+import ./terms/plans { area, area_grows }
+import ./terms/widths { rise_below }
 
 pub type Count = Int where it >= 0
 
@@ -127,7 +129,7 @@ pub fn find_candidates(original: Dimensions, needs: [Need], required: [Pixels]) 
     if need.visits == 0 and not is_among(required, need.width) { continue }
 
     last = candidates[candidates.size - 1]
-    proof rules.area_grows(original, last.width, need.width)
+    proof area_grows(original, last.width, need.width)
     if last.width == need.width {
       candidates[candidates.size - 1].visits += Int(need.visits)
       continue

@@ -2,7 +2,9 @@
 
 import ./layout { Pixels }
 import ./picture { Dimensions, Need }
-import ./rules { audience, average, can_meet, rise_below, served, visits_of, waste }
+import ./terms/needs { can_meet, visits_of }
+import ./terms/plans { area, area_grows, audience, average, waste }
+import ./terms/widths { rise_below, served }
 
 // No picture has more pixels than this, so the waste of 2^63 visits fits in an i128.
 const max_area = 1 << 62
@@ -88,9 +90,9 @@ pub fn deliver(original: Dimensions, needs: [Need], widths: [Pixels]) -> Plan {
     at = widths.partition_point(width => width < need.width)
     edit file = if at < widths.size { versions[at] } else { full_size }
     prove file.width == served(widths, original.width, need.width)
-    proof rules.area_grows(original, need.width, file.width)
-    proof rules.area_grows(original, file.width, original.width)
-    prove rules.area(original, original.width) <= max_area
+    proof area_grows(original, need.width, file.width)
+    proof area_grows(original, file.width, original.width)
+    prove area(original, original.width) <= max_area
     prove visits_of(needs[..index + 1]) <= visits_of(needs)
     file.screens.push(index)
     total_waste += i128(need.visits) * (original.area_at(file.width) - original.area_at(need.width))

@@ -3,7 +3,7 @@
 
 import ./candidates { Candidate, are_in_order, may_adjoin, nearer_may_adjoin, never_shrink }
 import ./layout { Pixels }
-import ./rules { rise_below }
+import ./terms/widths { rise_below }
 
 // Whether the candidates rise from nothing toward the original.
 pub spec fn lead_up_to(candidates: [Candidate], original: Candidate) -> Bool {

@@ -2,7 +2,7 @@
 
 must only panic explicitly
 
-import ./slots { decides, fills_scaled, is_in_range, just_fills }
+import ./terms/slots { decides, fills_scaled, is_in_range, just_fills }
 
 // A width or a height. The upper limit is that of a PNG file.
 pub type Pixels = u32 where 1 <= it <= 2_147_483_647

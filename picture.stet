@@ -1,7 +1,8 @@
 // A picture, its size when it's scaled down, and what a screen needs of it.
 
 import ./layout { Pixels, Rule, Screen, shown_width }
-import ./rules { area, need_of, needs_of }
+import ./terms/needs { need_of, needs_of }
+import ./terms/plans { area }
 
 // A file's size in pixels.
 pub data Dimensions { width: Pixels, height: Pixels }

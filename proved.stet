@@ -6,10 +6,11 @@ import ./delivery { Plan, SharedPlan }
 import ./layout { Fluid, Pixels, Rule, Screen, shown_width }
 import ./picture { Dimensions, Picture }
 import ./required { RequiredWidth, different_widths }
-import ./rules
-import ./shares
-import ./slots
 import ./srcset { plan, plan_uses, plan_uses_requiring, visits_fit }
+import ./terms/needs { all_fetches, all_visits, need_in, need_of, needs_in, needs_of, use_fetches }
+import ./terms/plans { is_plan_of, row_waste, share, waste, whole_waste }
+import ./terms/slots { decides }
+import ./terms/widths { include_below, is_narrower, rise_below, served }
 import ./usage { Shape, Use }
 
 pub proof fn more_versions_never_waste_more(
@@ -18,7 +19,7 @@ pub proof fn more_versions_never_waste_more(
   fewer: u32,
   more: u32,
 ) {
-  require fewer <= more, rules.all_visits(screens) <= Int.max_value()
+  require fewer <= more, all_visits(screens) <= Int.max_value()
 
   claim if plan(picture, screens, fewer) returns before
       and plan(picture, screens, more) returns after {
@@ -33,14 +34,14 @@ pub proof fn nobody_is_left_without_a_picture(
   limit: u32,
   index: Size,
 ) {
-  require index < screens.size, rules.all_visits(screens) <= Int.max_value()
+  require index < screens.size, all_visits(screens) <= Int.max_value()
 
   claim if plan(picture, screens, limit) returns made {
     made.original.screens.has(index) or any version in made.versions { version.screens.has(index) }
   }
 
   if plan(picture, screens, limit) returns made {
-    width = rules.served(made.widths(), picture.width, rules.need_of(picture, screens[index]).width)
+    width = served(made.widths(), picture.width, need_of(picture, screens[index]).width)
     prove every version in made.versions { version.screens.has(index) == (version.width == width) }
     prove made.original.screens.has(index) == (width == picture.width)
   }
@@ -52,7 +53,7 @@ pub proof fn nobody_gets_too_narrow_or_too_wide_a_file(
   limit: u32,
   index: Size,
 ) {
-  require index < screens.size, rules.all_visits(screens) <= Int.max_value()
+  require index < screens.size, all_visits(screens) <= Int.max_value()
 
   spec shown = shown_width(picture.layout, screens[index])
   claim if plan(picture, screens, limit) returns made {
@@ -95,7 +96,7 @@ pub proof fn the_order_of_the_tally_is_ignored(
   shuffled: [Screen],
   limit: u32,
 ) {
-  require is_permutation(screens, shuffled), rules.all_visits(screens) <= Int.max_value()
+  require is_permutation(screens, shuffled), all_visits(screens) <= Int.max_value()
 
   claim if plan(picture, screens, limit) returns before
       and plan(picture, shuffled, limit) returns after {
@@ -115,7 +116,7 @@ pub proof fn repeated_rows_add_up(
   split: [Screen],
   limit: u32,
 ) {
-  require at < screens.size, rules.all_visits(screens) <= Int.max_value()
+  require at < screens.size, all_visits(screens) <= Int.max_value()
   require first.width == second.width == screens[at].width,
     first.density == second.density == screens[at].density,
     first.visits + second.visits == screens[at].visits
@@ -142,7 +143,7 @@ pub proof fn a_row_with_no_visits_is_ignored(
   others: [Screen],
   limit: u32,
 ) {
-  require at < screens.size, rules.all_visits(screens) <= Int.max_value()
+  require at < screens.size, all_visits(screens) <= Int.max_value()
   require screens[at].visits == 0, others == screens.without(at)
 
   claim if plan(picture, screens, limit) returns before

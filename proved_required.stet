@@ -60,8 +60,8 @@ pub proof fn the_order_and_repeats_of_required_widths_are_ignored(
   if plan_uses_requiring(original, uses, limit, required) returns before
       and plan_uses_requiring(original, uses, limit, relisted) returns after {
     // Each plan's widths are a choice that the other plan had too.
-    prove rules.include_below(before.widths(), relisted, original.width)
-      and rules.include_below(after.widths(), required, original.width)
+    prove include_below(before.widths(), relisted, original.width)
+      and include_below(after.widths(), required, original.width)
     one_is_narrower(before.widths(), after.widths())
   }
 }

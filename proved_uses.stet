@@ -72,7 +72,7 @@ pub proof fn no_version_is_blurry_in_its_box(
   if plan_uses(original, uses, limit) returns made {
     a_row_gets_a_file(made.uses[at].plan, original, uses[at], made.widths(), row)
     drawn = uses[at].drawn_width(original, uses[at].screens[row])
-    prove slots.decides(uses[at].layout, 0, uses[at].screens[row])
+    prove decides(uses[at].layout, 0, uses[at].screens[row])
     prove drawn * 10_000 >= across
     prove drawn * original.height * box.across * 10_000 >= across * box.down * original.width
   }
@@ -122,7 +122,7 @@ pub proof fn like_uses_add_up(
 
   splitting_keeps_the_visits(uses[at], first, second)
   prove every widths: [Pixels] {
-    shares.whole_waste(original, uses, widths) == shares.whole_waste(original, split, widths)
+    whole_waste(original, uses, widths) == whole_waste(original, split, widths)
   } by {
     splitting_keeps_the_share(original, uses[at], first, second, widths)
   }
@@ -157,12 +157,12 @@ pub proof fn one_plain_use_gets_the_plan_of_its_picture(
   }
 
   prove every widths: [Pixels] {
-    shares.whole_waste(original, [use], widths) == picture_waste(picture, use.screens, widths)
+    whole_waste(original, [use], widths) == picture_waste(picture, use.screens, widths)
   } by {
     a_plain_use_wastes_the_same(picture, original, use, widths)
   }
 
-  prove shares.all_fetches([use]) == rules.all_visits(use.screens)
+  prove all_fetches([use]) == all_visits(use.screens)
 
   if plan(picture, use.screens, limit) returns alone
       and plan_uses(original, [use], limit) returns made {

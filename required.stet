@@ -1,7 +1,7 @@
 // The widths at which a site needs every picture.
 
 import ./layout { Pixels }
-import ./rules { include, include_below, rise_below }
+import ./terms/widths { include, include_below, rise_below }
 
 pub type RequiredWidth = u32 where it >= 1, "a required width can't be 0"
 

@@ -10,7 +10,7 @@ import ./downloads {
   skip_none_within,
 }
 import ./layout { Pixels }
-import ./rules { is_narrower, rise_below }
+import ./terms/widths { is_narrower, rise_below }
 
 // For each candidate, the fewest pixels that can be downloaded on the visits that it's too narrow
 // for. A table has a row for each number of wider versions that may be added, starting from none.

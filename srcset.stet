@@ -8,19 +8,20 @@ import ./candidates {
 }
 import ./delivery { Plan, SharedPlan, UsePlan, deliver }
 import ./downloads {
-  are_allowed, are_candidates, between, download_with, download_within, lead_up_to, reached,
-  skip_none_within, widest,
+  are_allowed, are_candidates, between, download_with, download_within, each_has_a_use, lead_up_to,
+  reached, skip_none_within, widest,
 }
 import ./layout { Pixels, Screen }
 import ./picture { Dimensions, Need, Picture }
 import ./required { RequiredWidth, different_widths, required_versions }
-import ./rules {
-  all_visits, area, audience, average, can_meet, include, include_below, is_narrower, needs_of,
-  rise_below, served, visits_of, visits_within, waste,
-}
 import ./search { best_widths }
-import ./shares { all_fetches, given_visits, is_plan_of, needs_in, use_fetches, whole_waste }
 import ./sizes { sizes_text }
+import ./terms/needs {
+  all_fetches, all_visits, can_meet, given_visits, needs_in, needs_of, use_fetches, visits_of,
+  visits_within,
+}
+import ./terms/plans { area, area_grows, audience, average, is_plan_of, waste, whole_waste }
+import ./terms/widths { include, include_below, is_narrower, rise_below, served }
 import ./usage { Use }
 
 // Chooses up to `max_versions` widths of a picture, with which the visits in the tally waste the
@@ -117,7 +118,7 @@ fn choose_widths(
 
   candidates = find_candidates(original, needs, required)
   prove every candidate in candidates { candidate.area < full_size.area } by {
-    rules.area_grows(original, candidate.width, original.width)
+    area_grows(original, candidate.width, original.width)
   }
 
   proof marks_lead_up(candidates, full_size, required)

@@ -4,8 +4,8 @@ part proofs/covering
 
 import ./layout { Pixels, Rule, Screen, Slot, Widening, no_widening, shown_width, slot_on }
 import ./picture { Dimensions, Need }
-import ./shares { covers, just_covers, needs_in }
-import ./slots { decides, fills, fills_scaled, is_in_range, spans }
+import ./terms/needs { covers, just_covers, needs_in }
+import ./terms/slots { decides, fills, fills_scaled, is_in_range, spans }
 
 pub type ShapeSide = u32 where 1 <= it <= 10_000
 

@@ -3,7 +3,7 @@
 part proofs/stretching
 
 import ./layout { Rule, Screen }
-import ./slots { decides, first_across, reaches_across }
+import ./terms/slots { decides, first_across }
 
 // A window 767.5 wide is in neither a range that ends at 767 nor one that starts at 768. So this
 // stretches each rule by a pixel wherever it meets an earlier one. The earlier rule still decides

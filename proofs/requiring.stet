@@ -17,7 +17,7 @@ proof fn marks_lead_up(candidates: [Candidate], original: Candidate, required: [
 
   claim lead_up_to(candidates, original)
 
-  prove downloads.each_has_a_use(candidates, original)
+  prove each_has_a_use(candidates, original)
 }
 
 proof fn including_is_allowed(

@@ -4,17 +4,17 @@ part of proved
 
 spec fn picture_waste(picture: Picture, screens: [Screen], widths: [Pixels]) -> Int {
   claim result == screens.sum(screen => {
-    rules.row_waste(picture.dimensions(), rules.need_of(picture, screen), widths)
+    row_waste(picture.dimensions(), need_of(picture, screen), widths)
   })
 
-  rules.waste(picture.dimensions(), rules.needs_of(picture, screens), widths)
+  waste(picture.dimensions(), needs_of(picture, screens), widths)
 }
 
 proof fn one_is_narrower(widths: [Pixels], others: [Pixels]) {
   require widths.size == others.size
   decreases widths.size
 
-  claim widths == others or rules.is_narrower(widths, others) or rules.is_narrower(others, widths)
+  claim widths == others or is_narrower(widths, others) or is_narrower(others, widths)
 
   if widths.size > 0 {
     one_is_narrower(widths[..widths.size - 1], others[..widths.size - 1])
@@ -28,7 +28,7 @@ proof fn same_waste_gives_same_plan(
   others: [Screen],
   limit: u32,
 ) {
-  require rules.all_visits(screens) == rules.all_visits(others) <= Int.max_value()
+  require all_visits(screens) == all_visits(others) <= Int.max_value()
   require every widths: [Pixels] {
     picture_waste(picture, screens, widths) == picture_waste(picture, others, widths)
   }
@@ -61,6 +61,6 @@ proof fn splitting_keeps_the_waste(
   claim picture_waste(picture, screens.without(at) + [first, second], widths)
     == picture_waste(picture, screens, widths)
 
-  prove rules.need_of(picture, first).width == rules.need_of(picture, screens[at]).width
-  prove rules.need_of(picture, second).width == rules.need_of(picture, screens[at]).width
+  prove need_of(picture, first).width == need_of(picture, screens[at]).width
+  prove need_of(picture, second).width == need_of(picture, screens[at]).width
 }

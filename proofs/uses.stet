@@ -10,9 +10,9 @@ proof fn same_waste_gives_same_shared_plan(
   limit: u32,
 ) {
   require visits_fit(uses), visits_fit(others)
-  require shares.all_fetches(uses) == shares.all_fetches(others)
+  require all_fetches(uses) == all_fetches(others)
   require every widths: [Pixels] {
-    shares.whole_waste(original, uses, widths) == shares.whole_waste(original, others, widths)
+    whole_waste(original, uses, widths) == whole_waste(original, others, widths)
   }
 
   claim if plan_uses(original, uses, limit) returns one
@@ -31,7 +31,7 @@ proof fn same_waste_gives_same_shared_plan(
 proof fn splitting_keeps_the_visits(use: Use, first: Use, second: Use) {
   require is_split(use, first, second)
 
-  claim shares.use_fetches(use) == shares.use_fetches(first) + shares.use_fetches(second)
+  claim use_fetches(use) == use_fetches(first) + use_fetches(second)
 }
 
 proof fn splitting_keeps_the_share(
@@ -43,8 +43,8 @@ proof fn splitting_keeps_the_share(
 ) {
   require is_split(use, first, second)
 
-  claim shares.share(original, use, widths)
-    == shares.share(original, first, widths) + shares.share(original, second, widths)
+  claim share(original, use, widths)
+    == share(original, first, widths) + share(original, second, widths)
 
   // Each part's rows waste what they did in the whole.
   like_uses_waste_the_same(original, use, use, widths)
@@ -55,9 +55,8 @@ proof fn splitting_keeps_the_share(
 proof fn like_uses_waste_the_same(original: Dimensions, use: Use, like: Use, widths: [Pixels]) {
   require like.layout == use.layout, like.shape == use.shape, like.is_lazy == use.is_lazy
 
-  claim shares.share(original, like, widths) == like.screens.sum(screen => {
-    rules.row_waste(original, shares.need_in(original, use, screen), widths)
-  })
+  claim share(original, like, widths)
+    == like.screens.sum(screen => { row_waste(original, need_in(original, use, screen), widths) })
 }
 
 proof fn a_plain_use_wastes_the_same(
@@ -69,11 +68,9 @@ proof fn a_plain_use_wastes_the_same(
   require original.width == picture.width, original.height == picture.height
   require use.layout == picture.layout, use.shape is none, not use.is_lazy
 
-  claim shares.share(original, use, widths) == picture_waste(picture, use.screens, widths)
+  claim share(original, use, widths) == picture_waste(picture, use.screens, widths)
 
-  prove every screen in use.screens {
-    shares.need_in(original, use, screen) == rules.need_of(picture, screen)
-  }
+  prove every screen in use.screens { need_in(original, use, screen) == need_of(picture, screen) }
 }
 
 proof fn a_row_gets_a_file(
@@ -83,7 +80,7 @@ proof fn a_row_gets_a_file(
   widths: [Pixels],
   row: Size,
 ) {
-  require shares.is_plan_of(made, original, use, widths), rules.rise_below(widths, original.width)
+  require is_plan_of(made, original, use, widths), rise_below(widths, original.width)
   require row < use.screens.size
 
   claim made.original.screens.has(row) or any version in made.versions { version.screens.has(row) }
@@ -91,7 +88,7 @@ proof fn a_row_gets_a_file(
     if version.screens.has(row) { version.width >= use.drawn_width(original, use.screens[row]) }
   }
 
-  width = rules.served(widths, original.width, shares.needs_in(original, use)[row].width)
+  width = served(widths, original.width, needs_in(original, use)[row].width)
   prove every version in made.versions { version.screens.has(row) == (version.width == width) }
   prove made.original.screens.has(row) == (width == original.width)
 }

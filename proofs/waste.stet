@@ -78,7 +78,7 @@ proof fn trimming_saves(
     widest_serves_its_range(original, needs, widths)
     narrower = candidates[reached(candidates, earlier)]
     trimmed = candidates[reached(candidates, widths)]
-    rules.area_grows(original, trimmed.width, widest(widths))
+    area_grows(original, trimmed.width, widest(widths))
     prove between(narrower, trimmed)
       <= (trimmed.visits - narrower.visits) * area(original, widest(widths))
   }

@@ -1,9 +1,9 @@
-// The terms that the claims about a layout are stated in. None of this is built.
+// The claims' terms for a layout: which rule decides, and how many pixels fill its slot.
 //
 // They follow README.md's words, and on purpose share no helper or constant with the code. Nothing
 // is divided here, so nothing is rounded.
 
-import ./layout { Rule, Screen, Slot }
+import ../layout { Rule, Screen, Slot }
 
 pub spec fn is_in_range(rule: Rule, screen: Screen) -> Bool {
   is_too_wide = rule.max_screen is some(most) and screen.width > most
