@@ -4,12 +4,12 @@
 
 part proofs/rows, proofs/table, proofs/ties
 
-import ./candidates { Candidate, are_in_order, may_adjoin, nearer_may_adjoin, never_shrink }
-import ./downloads {
-  are_allowed, are_candidates, between, download_with, download_within, lead_up_to, reached,
-  skip_none_within,
-}
+import ./candidates { Candidate, may_adjoin }
 import ./layout { Pixels }
+import ./terms/downloads {
+  are_allowed, are_candidates, are_in_order, between, download_with, download_within, lead_up_to,
+  nearer_may_adjoin, never_shrink, reached, skip_none_within,
+}
 import ./terms/widths { is_narrower, rise_below }
 
 // For each candidate, the fewest pixels that can be downloaded on the visits that it's too narrow

@@ -2,20 +2,18 @@
 
 part proofs/joining, proofs/requiring, proofs/waste
 
-import ./candidates {
-  Candidate, always_grow, are_in_order, find_candidates, is_widest_below, never_shrink, point_to,
-  sum_up, widest_below,
-}
+import ./candidates { Candidate }
 import ./delivery { Plan, SharedPlan, UsePlan, deliver }
-import ./downloads {
-  are_allowed, are_candidates, between, download_with, download_within, each_has_a_use, lead_up_to,
-  reached, skip_none_within, widest,
-}
 import ./layout { Pixels, Screen }
 import ./picture { Dimensions, Need, Picture }
 import ./required { RequiredWidth, different_widths, required_versions }
 import ./search { best_widths }
+import ./shortlist { find_candidates, widest_below }
 import ./sizes { sizes_text }
+import ./terms/downloads {
+  always_grow, are_allowed, are_candidates, are_in_order, between, download_with, download_within,
+  is_widest_below, lead_up_to, never_shrink, point_to, reached, skip_none_within, sum_up, widest,
+}
 import ./terms/needs {
   all_fetches, all_visits, can_meet, given_visits, needs_in, needs_of, use_fetches, visits_of,
   visits_within,

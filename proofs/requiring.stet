@@ -12,12 +12,10 @@ spec fn are_marked(candidates: [Candidate], original: Candidate, required: [Pixe
 
 proof fn marks_lead_up(candidates: [Candidate], original: Candidate, required: [Pixels]) {
   require are_marked(candidates, original, required), original.area <= 1 << 62
-  require never_shrink(candidates), always_grow(candidates, required)
+  require never_shrink(candidates), always_grow(candidates, original.required_below)
   require every each in candidates { each.area < original.area and each.visits <= original.visits }
 
   claim lead_up_to(candidates, original)
-
-  prove each_has_a_use(candidates, original)
 }
 
 proof fn including_is_allowed(
