@@ -1,13 +1,10 @@
 // Works out which file each screen gets from a given set of widths, and what that wastes.
 
 import ./layout { Pixels }
-import ./picture { Dimensions, Need }
+import ./picture { Dimensions, Need, max_area }
 import ./terms/needs { can_meet, visits_of }
 import ./terms/plans { area, area_grows, audience, average, waste }
 import ./terms/widths { rise_below, served }
-
-// No picture has more pixels than this, so the waste of 2^63 visits fits in an i128.
-const max_area = 1 << 62
 
 // One file of a picture.
 pub data Version {

@@ -4,6 +4,10 @@ import ./layout { Pixels, Rule, Screen, shown_width }
 import ./terms/needs { need_of, needs_of }
 import ./terms/plans { area }
 
+// Both sides of a picture are below 2^31, so none has more pixels than this. That keeps what 2^63
+// visits download within an i128.
+pub const max_area = 1 << 62
+
 // A file's size in pixels.
 pub data Dimensions { width: Pixels, height: Pixels }
 

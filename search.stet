@@ -6,6 +6,7 @@ part proofs/rows, proofs/table, proofs/ties
 
 import ./candidates { Candidate, may_adjoin }
 import ./layout { Pixels }
+import ./picture { max_area }
 import ./terms/downloads {
   are_allowed, are_candidates, are_in_order, between, download_with, download_within, lead_up_to,
   nearer_may_adjoin, never_shrink, reached, skip_none_within,
@@ -17,8 +18,8 @@ import ./terms/widths { is_narrower, rise_below }
 type Row = List<i128>
 
 // A row's entry where too few versions are left for the required widths. It's more than any real
-// download, which is of fewer than 2^63 files with at most 2^62 pixels each.
-const out_of_reach: i128 = 1 << 125
+// download, which is of fewer than 2^63 files with at most `max_area` pixels each.
+const out_of_reach: i128 = i128(max_area) << 63
 
 // The row of the table that allows `spare` more versions.
 data KeptRow { spare: Size, row: Row }

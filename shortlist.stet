@@ -12,7 +12,7 @@ import ./terms/downloads {
 }
 import ./terms/needs { can_meet, visits_of, visits_within }
 import ./terms/plans { area, area_grows }
-import ./terms/widths { rise_below }
+import ./terms/widths { rise, rise_below }
 
 // Returns each width below the original's that's required or that some visit needs, in ascending
 // order. Before them comes an entry of width 0, which stands for having chosen nothing yet.
@@ -84,7 +84,7 @@ pub fn find_candidates(original: Dimensions, needs: [Need], required: [Pixels]) 
 
 // Returns the last of some ascending widths that's below `top`, or 0 if none is.
 pub fn widest_below(widths: [Pixels], top: Pixels) -> u32 {
-  proved require rise_below(widths, 1 << 31)
+  proved require rise(widths)
 
   claim is_widest_below(result, widths, top)
 
@@ -94,7 +94,7 @@ pub fn widest_below(widths: [Pixels], top: Pixels) -> u32 {
 
 // Whether some ascending widths have this one.
 fn is_among(widths: [Pixels], wanted: Pixels) -> Bool {
-  proved require rise_below(widths, 1 << 31)
+  proved require rise(widths)
 
   claim result == widths.has(wanted)
 

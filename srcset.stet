@@ -5,7 +5,7 @@ part proofs/joining, proofs/requiring, proofs/waste
 import ./candidates { Candidate }
 import ./delivery { Plan, SharedPlan, UsePlan, deliver }
 import ./layout { Pixels, Screen }
-import ./picture { Dimensions, Need, Picture }
+import ./picture { Dimensions, Need, Picture, max_area }
 import ./required { RequiredWidth, different_widths, required_versions }
 import ./search { best_widths }
 import ./shortlist { find_candidates, widest_below }

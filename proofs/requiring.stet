@@ -11,7 +11,7 @@ spec fn are_marked(candidates: [Candidate], original: Candidate, required: [Pixe
 }
 
 proof fn marks_lead_up(candidates: [Candidate], original: Candidate, required: [Pixels]) {
-  require are_marked(candidates, original, required), original.area <= 1 << 62
+  require are_marked(candidates, original, required), original.area <= max_area
   require never_shrink(candidates), always_grow(candidates, original.required_below)
   require every each in candidates { each.area < original.area and each.visits <= original.visits }
 

@@ -6,7 +6,7 @@ import ./plans { area }
 import ./widths { rise_below }
 import ../candidates { Candidate, may_adjoin }
 import ../layout { Pixels }
-import ../picture { Dimensions, Need }
+import ../picture { Dimensions, Need, max_area }
 
 // Whether the candidates begin with width 0, and then rise without reaching `top`.
 pub spec fn are_in_order(candidates: [Candidate], top: Int) -> Bool {
@@ -73,7 +73,7 @@ pub spec fn lead_up_to(candidates: [Candidate], original: Candidate) -> Bool {
     and always_grow(candidates, original.required_below)
     and (every i in 1..candidates.size { may_adjoin(candidates[i - 1], candidates[i]) })
     and may_adjoin(candidates[candidates.size - 1], original)
-    and original.area <= 1 << 62
+    and original.area <= max_area
     and every candidate in candidates {
       candidate.area < original.area
         and candidate.visits <= original.visits

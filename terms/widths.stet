@@ -3,11 +3,15 @@
 import ../layout { Pixels }
 import ../required { RequiredWidth }
 
-// Whether these are different widths below `top`, listed in ascending order.
-pub spec fn rise_below(widths: [Pixels], top: Int) -> Bool {
+// Whether these are different widths, listed in ascending order.
+pub spec fn rise(widths: [Pixels]) -> Bool {
   every j in 0..widths.size {
-    widths[j] < top and every i in 0..j { widths[i] < widths[j] }
+    every i in 0..j { widths[i] < widths[j] }
   }
+}
+
+pub spec fn rise_below(widths: [Pixels], top: Int) -> Bool {
+  rise(widths) and every width in widths { width < top }
 }
 
 // Whether each of the required widths is among these.
