@@ -2,9 +2,11 @@
 
 import ./layout { Pixels }
 import ./picture { Dimensions, Need, max_area }
-import ./terms/needs { can_meet, visits_of }
-import ./terms/plans { area, area_grows, audience, average, waste }
+import ./sizes { sizes_text }
+import ./terms/needs { can_meet, needs_in, needs_keep_the_visits, visits_of }
+import ./terms/plans { area, area_grows, audience, average, is_plan_of, waste }
 import ./terms/widths { rise_below, served }
+import ./usage { Use }
 
 // One file of a picture.
 pub data Version {
@@ -101,6 +103,20 @@ pub fn deliver(original: Dimensions, needs: [Need], widths: [Pixels]) -> Plan {
     original: full_size,
     total_waste,
     expected_waste: per_visit(total_waste, visits),
+  }
+}
+
+// Works out what the shared widths mean for one use.
+pub fn deliver_to(original: Dimensions, use: Use, needs: [Need], widths: [Pixels]) -> UsePlan {
+  proved require needs == needs_in(original, use) and visits_of(needs) <= Int.max_value()
+  proved require rise_below(widths, original.width)
+
+  claim is_plan_of(result.plan, original, use, widths)
+
+  proof needs_keep_the_visits(original, use)
+  UsePlan {
+    plan: deliver(original, needs, widths),
+    sizes: sizes_text(use.layout, use.widening(original)),
   }
 }
 

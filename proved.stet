@@ -6,12 +6,13 @@ import ./delivery { Plan, SharedPlan }
 import ./layout { Fluid, Pixels, Rule, Screen, shown_width }
 import ./picture { Dimensions, Picture }
 import ./required { RequiredWidth, different_widths }
-import ./srcset { plan, plan_uses, plan_uses_requiring, visits_fit }
+import ./srcset { plan, plan_uses, plan_uses_requiring }
 import ./terms/needs { all_fetches, all_visits, need_in, need_of, needs_in, needs_of, use_fetches }
 import ./terms/plans { is_plan_of, row_waste, share, waste, whole_waste }
 import ./terms/slots { decides }
 import ./terms/widths { include_below, is_narrower, rise_below, served }
 import ./usage { Shape, Use }
+import ./visits { visits_fit }
 
 pub proof fn more_versions_never_waste_more(
   picture: Picture,

@@ -1,26 +1,20 @@
 // Chooses which widths of each picture to generate, so that visitors waste the fewest pixels.
 
-part proofs/joining, proofs/requiring, proofs/waste
+part proofs/joining
 
-import ./candidates { Candidate }
-import ./delivery { Plan, SharedPlan, UsePlan, deliver }
+import ./choice { choose_widths }
+import ./delivery { Plan, SharedPlan, deliver, deliver_to }
 import ./layout { Pixels, Screen }
-import ./picture { Dimensions, Need, Picture, max_area }
+import ./picture { Dimensions, Need, Picture }
 import ./required { RequiredWidth, different_widths, required_versions }
-import ./search { best_widths }
-import ./shortlist { find_candidates, widest_below }
-import ./sizes { sizes_text }
-import ./terms/downloads {
-  always_grow, are_allowed, are_candidates, are_in_order, between, download_with, download_within,
-  is_widest_below, lead_up_to, never_shrink, point_to, reached, skip_none_within, sum_up, widest,
-}
 import ./terms/needs {
-  all_fetches, all_visits, can_meet, given_visits, needs_in, needs_of, use_fetches, visits_of,
-  visits_within,
+  all_fetches, all_visits, can_meet, given_visits, needs_in, needs_keep_the_visits, needs_of,
+  use_fetches, visits_of,
 }
-import ./terms/plans { area, area_grows, audience, average, is_plan_of, waste, whole_waste }
-import ./terms/widths { include, include_below, is_narrower, rise_below, served }
+import ./terms/plans { audience, average, is_plan_of, waste, whole_waste }
+import ./terms/widths { include_below, is_narrower, rise_below }
 import ./usage { Use }
+import ./visits { total_visits, visits_fit }
 
 // Chooses up to `max_versions` widths of a picture, with which the visits in the tally waste the
 // fewest pixels. The original is always published too, and doesn't count as a version.
@@ -79,71 +73,6 @@ export fn plan(picture: Picture, screens: [Screen], max_versions: u32) -> Plan {
   original = picture.dimensions()
   needs = picture.needs(screens)
   deliver(original, needs, choose_widths(original, needs, max_versions, []))
-}
-
-// Returns the widths that waste the least, of those that have the required ones.
-fn choose_widths(
-  original: Dimensions,
-  needs: [Need],
-  limit: u32,
-  required: [Pixels],
-) -> List<Pixels> {
-  proved require visits_of(needs) <= Int.max_value() and can_meet(original, needs)
-  proved require required.size <= limit and rise_below(required, original.width)
-
-  claim result.size <= limit and rise_below(result, original.width) and include(result, required)
-  claim every other: [Pixels] {
-    if other.size <= limit and rise_below(other, original.width) and include(other, required) {
-      waste(original, needs, result) <= waste(original, needs, other)
-    }
-  }
-
-  claim every other: [Pixels] {
-    if rise_below(other, original.width)
-        and include(other, required)
-        and (other.size < result.size
-          or (other.size == result.size and is_narrower(other, result))) {
-      waste(original, needs, result) < waste(original, needs, other)
-    }
-  }
-
-  full_size = Candidate {
-    width: original.width,
-    area: original.area_at(original.width),
-    visits: Int(needs.sum(need => need.visits)),
-    required_below: widest_below(required, original.width),
-  }
-
-  candidates = find_candidates(original, needs, required)
-  prove every candidate in candidates { candidate.area < full_size.area } by {
-    area_grows(original, candidate.width, original.width)
-  }
-
-  proof marks_lead_up(candidates, full_size, required)
-  proof including_is_allowed(candidates, full_size, required, required)
-  prove every other: [Pixels] {
-    if rise_below(other, original.width) and include(other, required) {
-      are_allowed(candidates, full_size, other)
-    }
-  } by {
-    including_is_allowed(candidates, full_size, required, other)
-  }
-
-  chosen = best_widths(candidates, full_size, limit)
-  proof skipping_none_includes(candidates, full_size, required, chosen)
-  prove every other: [Pixels] {
-    if rise_below(other, original.width) {
-      download_with(candidates, full_size, other) - download_with(candidates, full_size, chosen)
-        <= waste(original, needs, other) - waste(original, needs, chosen)
-    }
-  } by {
-    download_gives_waste(original, needs, candidates, full_size, chosen)
-    if rise_below(other, original.width) {
-      download_gives_waste(original, needs, candidates, full_size, other)
-    }
-  }
-
-  chosen
 }
 
 // Chooses up to `max_versions` widths of a picture for all the places where it appears, with which
@@ -265,40 +194,4 @@ export fn plan_uses_requiring(
     expected_waste: whole.expected_waste,
     uses: List.filled_by(uses.size, at => deliver_to(original, uses[at], tallies[at], widths)),
   }
-}
-
-// Works out what the shared widths mean for one use.
-fn deliver_to(original: Dimensions, use: Use, needs: [Need], widths: [Pixels]) -> UsePlan {
-  proved require needs == needs_in(original, use) and visits_of(needs) <= Int.max_value()
-  proved require rise_below(widths, original.width)
-
-  claim is_plan_of(result.plan, original, use, widths)
-
-  proof needs_keep_the_visits(original, use)
-  UsePlan {
-    plan: deliver(original, needs, widths),
-    sizes: sizes_text(use.layout, use.widening(original)),
-  }
-}
-
-pub fn visits_fit(uses: [Use]) -> Bool {
-  claim result == (given_visits(uses) <= Int.max_value())
-
-  var total: i128 = 0
-  for at, use in uses {
-    invariant total == given_visits(uses[..at]) and 0 <= total <= Int.max_value()
-
-    total += total_visits(use.screens)
-    if total > Int.max_value() { return false }
-  }
-
-  true
-}
-
-fn total_visits(screens: [Screen]) -> i128 {
-  claim result == all_visits(screens)
-
-  var total: i128 = 0
-  for screen in screens { total += screen.visits }
-  total
 }

@@ -6,11 +6,6 @@ spec fn are_needs_of(tallies: [List<Need>], original: Dimensions, uses: [Use]) -
   tallies.size == uses.size and every at, use in uses { tallies[at] == needs_in(original, use) }
 }
 
-proof fn needs_keep_the_visits(original: Dimensions, use: Use) {
-  claim visits_of(needs_in(original, use)) == use_fetches(use)
-  claim 0 <= use_fetches(use) <= all_visits(use.screens)
-}
-
 proof fn joining_keeps_the_visits(original: Dimensions, uses: [Use], tallies: [List<Need>]) {
   require are_needs_of(tallies, original, uses)
   decreases uses.size

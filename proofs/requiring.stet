@@ -1,6 +1,6 @@
 // Why the widths that the search allows are those that have the required ones.
 
-part of srcset
+part of choice
 
 // Whether the required widths are candidates, and each file names the one that's just below it.
 spec fn are_marked(candidates: [Candidate], original: Candidate, required: [Pixels]) -> Bool {

@@ -1,6 +1,6 @@
 // Why the smallest download, going by the candidates, is the least waste on the real needs.
 
-part of srcset
+part of choice
 
 // What's downloaded on the visits that need at most `top` pixels.
 spec fn real_download(original: Dimensions, needs: [Need], widths: [Pixels], top: Int) -> Int {

@@ -78,3 +78,9 @@ pub spec fn visits_of(needs: [Need]) -> Int { needs.sum(need => need.visits) }
 pub spec fn visits_within(needs: [Need], width: Int) -> Int {
   needs.sum(need => if need.width <= width { Int(need.visits) } else { 0 })
 }
+
+// A use's needs have just the visits that fetch the picture.
+pub proof fn needs_keep_the_visits(original: Dimensions, use: Use) {
+  claim visits_of(needs_in(original, use)) == use_fetches(use)
+  claim 0 <= use_fetches(use) <= all_visits(use.screens)
+}
