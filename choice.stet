@@ -14,7 +14,7 @@ import ./terms/downloads {
 }
 import ./terms/needs { can_meet, visits_of, visits_within }
 import ./terms/plans { area, area_grows, waste }
-import ./terms/widths { include, is_narrower, rise_below, served }
+import ./terms/widths { include, rise_below, served, wins_a_tie }
 
 // Returns the widths that waste the least, of those that have the required ones.
 pub fn choose_widths(
@@ -36,8 +36,7 @@ pub fn choose_widths(
   claim every other: [Pixels] {
     if rise_below(other, original.width)
         and include(other, required)
-        and (other.size < result.size
-          or (other.size == result.size and is_narrower(other, result))) {
+        and wins_a_tie(other, result) {
       waste(original, needs, result) < waste(original, needs, other)
     }
   }

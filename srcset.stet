@@ -12,7 +12,7 @@ import ./terms/needs {
   use_fetches, visits_of,
 }
 import ./terms/plans { audience, average, is_plan_of, waste, whole_waste }
-import ./terms/widths { include_below, is_narrower, rise_below }
+import ./terms/widths { include_below, rise_below, wins_a_tie }
 import ./usage { Use }
 import ./visits { total_visits, visits_fit }
 
@@ -21,58 +21,49 @@ import ./visits { total_visits, visits_fit }
 export fn plan(picture: Picture, screens: [Screen], max_versions: u32) -> Plan {
   require total_visits(screens) <= Int.max_value(), "the visits have to add up to less than 2^63"
 
-  spec widths = result.widths()
-  spec size = picture.dimensions()
-  spec rows = needs_of(picture, screens)
+  spec chosen = result.widths()
+  spec original = picture.dimensions()
+  spec needs = needs_of(picture, screens)
 
   claim never panics except ["deep recursion"]
   claim terminates
 
   // The limit is kept, and nothing is enlarged.
-  claim result.versions.size <= max_versions and rise_below(widths, picture.width)
+  claim result.versions.size <= max_versions and rise_below(chosen, picture.width)
   claim every version in result.versions {
-    version.height == size.height_at(version.width) and version.height <= picture.height
+    version.height == original.height_at(version.width) and version.height <= picture.height
   }
 
   claim result.original.width == picture.width and result.original.height == picture.height
 
   // Each screen gets the smallest version that's wide enough, or else the original.
   claim every version in result.versions {
-    version.screens == audience(size, rows, widths, version.width)
+    version.screens == audience(original, needs, chosen, version.width)
   }
 
-  claim result.original.screens == audience(size, rows, widths, picture.width)
+  claim result.original.screens == audience(original, needs, chosen, picture.width)
 
   // The waste that's reported is that of these versions.
-  claim result.total_waste == waste(size, rows, widths) and result.total_waste >= 0
+  claim result.total_waste == waste(original, needs, chosen) and result.total_waste >= 0
   claim result.expected_waste == average(result.total_waste, all_visits(screens))
 
   // No other widths within the limit waste less.
   claim every other: [Pixels] {
     if other.size <= max_versions and rise_below(other, picture.width) {
-      result.total_waste <= waste(size, rows, other)
+      result.total_waste <= waste(original, needs, other)
     }
   }
 
-  // No version is needless, since any fewer widths waste more.
+  // No version is needless, and in a tie, the narrowest widths win.
   claim every other: [Pixels] {
-    if other.size < widths.size and rise_below(other, picture.width) {
-      result.total_waste < waste(size, rows, other)
+    if rise_below(other, picture.width) and wins_a_tie(other, chosen) {
+      result.total_waste < waste(original, needs, other)
     }
   }
 
-  // In a tie, the narrowest widths win.
-  claim every other: [Pixels] {
-    if other.size == widths.size
-        and rise_below(other, picture.width)
-        and is_narrower(other, widths) {
-      result.total_waste < waste(size, rows, other)
-    }
-  }
-
-  original = picture.dimensions()
-  needs = picture.needs(screens)
-  deliver(original, needs, choose_widths(original, needs, max_versions, []))
+  row_needs = picture.needs(screens)
+  widths = choose_widths(picture.dimensions(), row_needs, max_versions, [])
+  deliver(picture.dimensions(), row_needs, widths)
 }
 
 // Chooses up to `max_versions` widths of a picture for all the places where it appears, with which
@@ -109,9 +100,7 @@ export fn plan_uses(original: Dimensions, uses: [Use], max_versions: u32) -> Sha
 
   // No version is needless, and in a tie, the narrowest widths win.
   claim every other: [Pixels] {
-    if rise_below(other, original.width)
-        and (other.size < chosen.size
-          or (other.size == chosen.size and is_narrower(other, chosen))) {
+    if rise_below(other, original.width) and wins_a_tie(other, chosen) {
       result.total_waste < whole_waste(original, uses, other)
     }
   }
@@ -167,19 +156,18 @@ export fn plan_uses_requiring(
   claim every other: [Pixels] {
     if rise_below(other, original.width)
         and include_below(other, required, original.width)
-        and (other.size < chosen.size
-          or (other.size == chosen.size and is_narrower(other, chosen))) {
+        and wins_a_tie(other, chosen) {
       result.total_waste < whole_waste(original, uses, other)
     }
   }
 
-  tallies = uses.map(use => use.needs(original))
-  joined = tallies.flat_map(tally => tally)
-  proof joining_keeps_the_visits(original, uses, tallies)
+  by_use = uses.map(use => use.needs(original))
+  joined = by_use.flat_map(each => each)
+  proof joining_keeps_the_visits(original, uses, by_use)
   prove every other: [Pixels] {
     waste(original, joined, other) == whole_waste(original, uses, other)
   } by {
-    joining_keeps_the_waste(original, uses, tallies, other)
+    joining_keeps_the_waste(original, uses, by_use, other)
   }
 
   widths =
@@ -192,6 +180,6 @@ export fn plan_uses_requiring(
     versions,
     total_waste: whole.total_waste,
     expected_waste: whole.expected_waste,
-    uses: List.filled_by(uses.size, at => deliver_to(original, uses[at], tallies[at], widths)),
+    uses: List.filled_by(uses.size, at => deliver_to(original, uses[at], by_use[at], widths)),
   }
 }

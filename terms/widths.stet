@@ -33,6 +33,12 @@ pub spec fn is_narrower(widths: [Pixels], others: [Pixels]) -> Bool {
   }
 }
 
+// Whether `widths` is chosen over `others` if they waste the same: the fewest win, and then the
+// narrowest.
+pub spec fn wins_a_tie(widths: [Pixels], others: [Pixels]) -> Bool {
+  widths.size < others.size or (widths.size == others.size and is_narrower(widths, others))
+}
+
 // The smallest of the widths that's wide enough for a need, or `top` if none below it is.
 pub spec fn served(widths: [Pixels], top: Int, needed: Int) -> Int {
   claim result == top or (needed <= result < top and any width in widths { width == result })
