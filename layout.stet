@@ -72,6 +72,8 @@ fn Rule.applies_to(self, screen: Screen) -> Bool {
   @min_screen <= screen.width <= (@max_screen else screen.width)
 }
 
+pub fn Rule.is_for_every_screen(self) -> Bool { @min_screen == 0 and @max_screen is none }
+
 // CSS lengths are kept in 10,000ths of a pixel, in which any percent of a screen's width is whole.
 const parts_per_pixel = 10_000
 const units_per_density = 10_000

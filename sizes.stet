@@ -1,29 +1,34 @@
 // Writes a layout as the text of HTML's `sizes` attribute.
 
 import ./layout { Fluid, Rule, Slot, Widening }
-import ./zoom { close_gaps }
+import ./zoom { stretch_and_trim }
 
 // Returns text that gives the exact width in CSS pixels at which the picture is drawn. It leaves
 // every division to the browser, so that nothing is rounded.
 pub fn sizes_text(layout: [Rule], widening: Widening) -> Text {
-  var entries = ""
-  for rule in close_gaps(layout) {
-    length = css_length(rule.slot, widening)
+  var rules = stretch_and_trim(layout)
 
-    // Only the last entry may have no condition, and no screen would get past this one.
-    condition = media_condition(rule) else return entries + length
-    entries.add("{condition} {length}, ")
+  // The last entry has no condition. It's the rule for every screen, or else it fills the screen.
+  var last_slot = Slot.fluid(Fluid {})
+  if rules.last() is some(last) and last.is_for_every_screen() {
+    last_slot = last.slot
+    rules.truncate(rules.size - 1)
   }
 
-  entries + css_length(:fluid(Fluid {}), widening)
+  var entries = ""
+  for rule in rules {
+    entries.add("{media_condition(rule)} {css_length(rule.slot, widening)}, ")
+  }
+
+  entries + css_length(last_slot, widening)
 }
 
-// Returns none if the rule applies to every screen.
-fn media_condition(rule: Rule) -> Text? {
+fn media_condition(rule: Rule) -> Text {
+  proved require not rule.is_for_every_screen()
+
   match (rule.min_screen, rule.max_screen) {
-    (0, none) => none
-    (0, some(most)) => "(max-width: {most}px)"
     (least, none) => "(min-width: {least}px)"
+    (0, some(most)) => "(max-width: {most}px)"
     (least, some(most)) => "(min-width: {least}px) and (max-width: {most}px)"
   }
 }

@@ -1,15 +1,21 @@
-// Leaves no gap between two rules for a zoomed window, whose width needn't be whole.
+// Turns a layout into the rules that `sizes` lists. It stretches them so that a zoomed window can't
+// fall between two, and trims off those behind a rule for every screen.
 
 part proofs/stretching
 
 import ./layout { Rule, Screen }
-import ./terms/slots { decides, first_across }
+import ./terms/slots { decides, first_across, has_an_end }
 
-// A window 767.5 wide is in neither a range that ends at 767 nor one that starts at 768. So this
-// stretches each rule by a pixel wherever it meets an earlier one. The earlier rule still decides
-// that whole width, and the later one gains only the windows in between.
-pub fn close_gaps(layout: [Rule]) -> List<Rule> {
+// A zoomed window can be 767.5 wide, which is in neither a range that ends at 767 nor one that
+// starts at 768. So this stretches each rule by a pixel wherever it meets an earlier one. The
+// earlier rule still decides that whole width, and the later one gains only the windows in between.
+//
+// It ends the list at the first rule that's then for every screen, since no window gets past that.
+pub fn stretch_and_trim(layout: [Rule]) -> List<Rule> {
   claim result.size <= layout.size and every at, rule in result { rule.slot == layout[at].slot }
+
+  // Only the last rule can be for every screen.
+  claim every at, rule in result { at == result.size - 1 or has_an_end(rule) }
 
   // A whole width keeps the rule that its plan assumed, or still has none.
   claim every screen: Screen {
@@ -22,9 +28,10 @@ pub fn close_gaps(layout: [Rule]) -> List<Rule> {
       == max(first_across(layout, below, below), first_across(layout, below + 1, below + 1))
   }
 
-  var closed = List<Rule>(), starts = Set<Int>(), ends = Set<Int>()
+  var listed = List<Rule>(), starts = Set<Int>(), ends = Set<Int>()
   for at, rule in layout {
-    invariant closed.size == at and are_stretched(closed, layout)
+    invariant listed.size == at and are_stretched(listed, layout)
+    invariant every earlier in listed { has_an_end(earlier) }
     invariant every width: Int { starts.has(width) == one_starts_at(layout, at, width) }
     invariant every width: Int { ends.has(width) == one_ends_at(layout, at, width) }
 
@@ -36,24 +43,24 @@ pub fn close_gaps(layout: [Rule]) -> List<Rule> {
     }
 
     starts.add(rule.min_screen)
-    closed.push(stretched)
+    listed.push(stretched)
 
-    // No window gets past a rule for every screen.
-    if rule.min_screen == 0 and rule.max_screen is none { break }
+    // A rule from 1 is for every screen too, once it's stretched into one that ends at 0.
+    if stretched.is_for_every_screen() { break }
   }
 
   prove every screen: Screen {
-    every at: Int { decides(closed, at, screen) == decides(layout, at, screen) }
+    every at: Int { decides(listed, at, screen) == decides(layout, at, screen) }
   } by {
-    stretching_keeps_whole_widths(closed, layout, screen)
+    stretching_keeps_whole_widths(listed, layout, screen)
   }
 
   prove every below: u32 {
-    first_across(closed, below, below + 1)
+    first_across(listed, below, below + 1)
       == max(first_across(layout, below, below), first_across(layout, below + 1, below + 1))
   } by {
-    stretching_closes_the_gap(closed, layout, below)
+    stretching_picks_the_later_rule(listed, layout, below)
   }
 
-  closed
+  listed
 }

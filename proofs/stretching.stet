@@ -12,8 +12,8 @@ spec fn one_ends_at(layout: [Rule], before: Int, width: Int) -> Bool {
   }
 }
 
-spec fn are_stretched(closed: [Rule], layout: [Rule]) -> Bool {
-  closed.size <= layout.size and every at, stretched in closed {
+spec fn are_stretched(listed: [Rule], layout: [Rule]) -> Bool {
+  listed.size <= layout.size and every at, stretched in listed {
     rule = layout[at]
     stretched.slot == rule.slot
       and stretched.min_screen
@@ -27,21 +27,19 @@ spec fn are_stretched(closed: [Rule], layout: [Rule]) -> Bool {
 }
 
 // Whether the rules that were left out are all behind one for every screen.
-spec fn are_enough(closed: [Rule], layout: [Rule]) -> Bool {
-  closed.size == layout.size or any at, rule in layout {
-    at < closed.size and rule.min_screen == 0 and rule.max_screen is none
-  }
+spec fn are_enough(listed: [Rule], layout: [Rule]) -> Bool {
+  listed.size == layout.size or any rule in listed { not has_an_end(rule) }
 }
 
-proof fn stretching_keeps_whole_widths(closed: [Rule], layout: [Rule], screen: Screen) {
-  require are_stretched(closed, layout), are_enough(closed, layout)
+proof fn stretching_keeps_whole_widths(listed: [Rule], layout: [Rule], screen: Screen) {
+  require are_stretched(listed, layout), are_enough(listed, layout)
 
-  claim every at: Int { decides(closed, at, screen) == decides(layout, at, screen) }
+  claim every at: Int { decides(listed, at, screen) == decides(layout, at, screen) }
 }
 
-proof fn stretching_closes_the_gap(closed: [Rule], layout: [Rule], below: Int) {
-  require are_stretched(closed, layout), are_enough(closed, layout), below >= 0
+proof fn stretching_picks_the_later_rule(listed: [Rule], layout: [Rule], below: Int) {
+  require are_stretched(listed, layout), are_enough(listed, layout), below >= 0
 
-  claim first_across(closed, below, below + 1)
+  claim first_across(listed, below, below + 1)
     == max(first_across(layout, below, below), first_across(layout, below + 1, below + 1))
 }

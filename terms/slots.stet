@@ -10,6 +10,9 @@ pub spec fn is_in_range(rule: Rule, screen: Screen) -> Bool {
   screen.width >= rule.min_screen and not is_too_wide
 }
 
+// Whether a rule's range stops at some width, below or above.
+pub spec fn has_an_end(rule: Rule) -> Bool { rule.min_screen > 0 or rule.max_screen is not none }
+
 // Whether the rule at a position is the first whose range has the screen's width.
 pub spec fn decides(layout: [Rule], at: Int, screen: Screen) -> Bool {
   0 <= at < layout.size
