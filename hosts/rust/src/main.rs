@@ -1,6 +1,6 @@
 //! A small site builder, which prints the files to generate for each picture of a sample site.
 use std::io::{self, Write};
-use std::{env, error::Error, fs, path::Path, process::ExitCode};
+use std::{env, error::Error, fs, iter, num::ParseIntError, path::Path, process::ExitCode};
 use stet_srcset::{plan, plan_uses, shown_width, Dimensions, Fluid, Picture, Plan, Rule, Screen};
 use stet_srcset::{Density, Shape, SharedPlan, Slot, Use, Version};
 
@@ -94,14 +94,28 @@ fn parse_screen(line: &str) -> Result<Screen, Box<dyn Error>> {
     Ok(screen)
 }
 
-/// Rounds what a browser reports to six places, and then drops the last two.
+/// Rounds what a browser reports to six places, and then drops the last two. A negative density
+/// comes out as 0 or less, which the library refuses when `parse_screen` has it check the screen.
 fn parse_density(text: &str) -> Result<Density, Box<dyn Error>> {
-    // A float prints with no exponent. Its digits are rounded, since scaling it could move a half.
-    let digits = text.parse::<f64>()?.to_string();
-    let (whole, fraction) = digits.split_once('.').unwrap_or((&digits, ""));
-    let seven_places: i64 = format!("{whole}{fraction:0<7.7}").parse()?;
-    let six_places = seven_places / 10 + i64::from(seven_places % 10 >= 5);
-    Ok(Density::from_units(six_places / 100))
+    // Reading it as a float allows each way of writing one, such as `.5` or `2625e-3`.
+    let reported: f64 = text.parse()?;
+    let seven_places = in_ten_millionths(reported)?;
+    let rounds_up = seven_places % 10 >= 5;
+    let six_places = seven_places / 10 + i64::from(rounds_up);
+    let four_places = six_places / 100;
+    Ok(Density::from_units(four_places))
+}
+
+/// Moves a number's point seven places to the right and drops the rest, so 2.625 gives 26,250,000.
+/// It works on the decimal digits, since multiplying the float could turn a half into just under.
+fn in_ten_millionths(number: f64) -> Result<i64, ParseIntError> {
+    let printed = number.to_string(); // This never has an exponent.
+    let (whole, fraction) = printed.split_once('.').unwrap_or((&printed, ""));
+    let places = fraction.chars().chain(iter::repeat('0')).take(7);
+    let digits: String = whole.chars().chain(places).collect();
+
+    // This refuses NaN and infinity, which print as letters, and any number too long for an i64.
+    digits.parse()
 }
 
 fn print_plan(name: &str, plan: &Plan, screens: &[Screen]) -> io::Result<()> {

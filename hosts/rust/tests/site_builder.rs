@@ -197,6 +197,26 @@ fn the_range_of_a_density_is_checked_after_it_is_rounded() {
 }
 
 #[test]
+fn a_density_that_is_not_finite_or_is_negative_is_refused_with_the_reason() {
+    let out_of_range = "a density has to be above 0, and at most 1000";
+    for (density, reason) in [
+        ("NaN", "invalid digit found in string"),
+        ("inf", "invalid digit found in string"),
+        ("-inf", "invalid digit found in string"),
+        ("1e12", "number too large to fit in target type"),
+        ("-1e12", "number too small to fit in target type"),
+        ("1e11", out_of_range),
+        ("-1", out_of_range),
+        ("-0.5", out_of_range),
+        ("-0", out_of_range),
+    ] {
+        let output = run_on("reason.csv", &format!("width,density,visits\n1,{density},1\n"));
+        let error = String::from_utf8(output.stderr).unwrap();
+        assert!(error.ends_with(&format!(": {reason}\n")), "{density}: {error}");
+    }
+}
+
+#[test]
 fn a_window_that_fills_a_display_needs_just_its_width_at_any_zoom() {
     let scales = [100, 125, 150, 175, 200, 225, 250, 300];
     let zooms = [(1, 3), (1, 2), (2, 3), (3, 4), (4, 5), (9, 10), (1, 1), (11, 10), (4, 3), (5, 3)];
