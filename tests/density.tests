@@ -1,7 +1,7 @@
 // Worked examples of what rounding a density does to a plan.
 
 import ./samples { audiences, files, photo, row }
-import ../srcset { plan_uses_requiring }
+import ../srcset { plan_uses, plan_uses_requiring }
 import ../usage { Use }
 
 test "a density counts exactly as it's given, so five thirds has to be rounded down" {
@@ -11,4 +11,10 @@ test "a density counts exactly as it's given, so five thirds has to be rounded d
 
   rounded_up = Use { layout: [], screens: [row(1152, 1.6667, 100)] }
   expect files(plan_uses_requiring(photo, [rounded_up], 2, [1920])) == ["1920x1280", "1921x1281"]
+}
+
+// A display 1920 wide reports 1.126099705696106 for this window, and README.md's rule gives 1.1261.
+test "a density that's a hair under four places is rounded up, and leaves a need a pixel over" {
+  zoomed = Use { layout: [], screens: [row(1705, 1.1261)] }
+  expect files(plan_uses(photo, [zoomed], 1)) == ["1921x1281"]
 }

@@ -173,6 +173,7 @@ fn a_density_is_rounded_to_six_places_and_then_loses_two() {
         ("0.8999999761581421", "0.9"),
         ("1.100000023841858", "1.1"),
         ("1.3333333730697632", "1.3333"),
+        ("1.126099705696106", "1.1261"),
         ("1.00001", "1"),
         ("2.625", "2.625"),
         ("2625e-3", "2.625"),
