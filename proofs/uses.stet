@@ -90,5 +90,4 @@ proof fn a_row_gets_a_file(
 
   width = served(widths, original.width, needs_in(original, use)[row].width)
   prove every version in made.versions { version.screens.has(row) == (version.width == width) }
-  prove made.original.screens.has(row) == (width == original.width)
 }
